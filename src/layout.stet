@@ -1,0 +1,84 @@
+// Where entries go: which group of nodes holds each range of the log, and how entries are striped
+// over a group.
+
+// Nodes and entries are both numbered from 0.
+pub type NodeId = Size
+pub type EntryId = Size
+
+// Each entry is sent to `copies` nodes of a group, and is safe once `acks` of them have stored it.
+pub data Quorums { group_size: Size, copies: Size, acks: Size }
+  where 1 <= acks <= copies <= group_size
+
+// A group holds the entries from `first` up to where the next segment starts.
+pub data Segment { first: EntryId, group: List<NodeId> }
+
+pub type Layout { pub readonly quorums: Quorums, pub readonly segments: List<Segment> }
+  claim @segments.size > 0 and @segments[0].first == 0
+  claim every segment in @segments {
+    segment.group.size == @quorums.group_size and are_distinct(segment.group)
+  }
+
+pub spec fn are_distinct(nodes: [NodeId]) -> Bool {
+  every j in 0..nodes.size {
+    every i in 0..j { nodes[i] != nodes[j] }
+  }
+}
+
+// A new log starts on the lowest-numbered nodes.
+pub fn Layout.new(quorums: Quorums) -> Layout {
+  claim result.quorums == quorums and result.current().first == 0
+
+  group = List.filled_by(quorums.group_size, node => NodeId(node))
+  Layout { quorums, segments: [Segment { first: 0, group }] }
+}
+
+// The last segment, which has no end until the log is sealed.
+pub fn Layout.current(self) -> read Segment { @segments[@segments.size - 1] }
+
+pub fn Layout.segment_of(self, entry: EntryId) -> read Segment {
+  claim @segments.has(result)
+
+  @segments.last_where(segment => segment.first <= entry) else panic("a segment starts at 0")
+}
+
+// The nodes that an entry is sent to. Each entry starts one place further round its group.
+pub fn Layout.stripe(self, entry: EntryId) -> List<NodeId> {
+  claim result == @nodes_for(entry)
+
+  group = @segment_of(entry).group
+  start = entry % group.size
+  copy (group + group)[start..start + @quorums.copies]
+}
+
+// `stripe`, for claims.
+pub spec fn Layout.nodes_for(self, entry: EntryId) -> [NodeId] {
+  opaque
+
+  claim result.size == @quorums.copies and are_distinct(result)
+
+  group = @segment_of(entry).group
+  start = entry % group.size
+  (group + group)[start..start + @quorums.copies]
+}
+
+// Both layouts put every entry before `end` on the same nodes.
+pub spec fn Layout.agrees_before(self, other: Layout, end: EntryId) -> Bool {
+  @quorums == other.quorums
+    and every entry in 0..end { @nodes_for(entry) == other.nodes_for(entry) }
+}
+
+// One node takes another's place in the group.
+pub data Swap { failed: NodeId, spare: NodeId }
+
+// Makes the swap for the entries from `first` on.
+pub fn Layout.swapped(self, swap: Swap, first: EntryId) -> Layout {
+  require first >= @current().first, not @current().group.has(swap.spare)
+  claim result.agrees_before(self, first)
+  claim result.current().first == first
+
+  group = @current().group.map(node => if node == swap.failed { swap.spare } else { node })
+  var segments = @segments
+  if @current().first == first { _ = segments.pop() }  // That segment would hold nothing.
+  segments.push(Segment { first, group })
+  Layout { quorums: @quorums, segments }
+}
