@@ -71,14 +71,13 @@ pub spec fn Layout.agrees_before(self, other: Layout, end: EntryId) -> Bool {
 pub data Swap { failed: NodeId, spare: NodeId }
 
 // Makes the swap for the entries from `first` on.
-pub fn Layout.swapped(self, swap: Swap, first: EntryId) -> Layout {
+pub fn Layout.swapped(take self, swap: Swap, first: EntryId) -> Layout {
   require first >= @current().first, not @current().group.has(swap.spare)
-  claim result.agrees_before(self, first)
+  claim result.agrees_before(old self, first)
   claim result.current().first == first
 
   group = @current().group.map(node => if node == swap.failed { swap.spare } else { node })
-  var segments = @segments
-  if @current().first == first { _ = segments.pop() }  // That segment would hold nothing.
-  segments.push(Segment { first, group })
-  Layout { quorums: @quorums, segments }
+  if @current().first == first { _ = @segments.pop() }  // That segment would hold nothing.
+  @segments.push(Segment { first, group })
+  self
 }
