@@ -1,0 +1,29 @@
+// The swaps that this many timeouts lead to.
+fn Spares.swaps(edit self, count: Int, awaited: [NodeId]) -> List<Swap> {
+  var swaps = List<Swap>()
+  for _ in 0..count {
+    if @on_timeout(awaited) is some(swap) { swaps.push(swap) }
+  }
+
+  swaps
+}
+
+test "a node is swapped at its third timeout in a row, however many entries await it" {
+  var spares = Spares(4, [0, 2])
+  expect spares.swaps(2, [2, 2, 2]).is_empty()
+  spares.on_answer(2)
+  expect spares.swaps(2, [2]).is_empty()
+  expect spares.swaps(1, [2]) == [Swap { failed: 2, spare: 1 }]
+}
+
+test "a failed node is tried again after the other spares" {
+  var spares = Spares(3, [0])
+  expect spares.swaps(3, [0]) == [Swap { failed: 0, spare: 1 }]
+  expect spares.swaps(3, [1]) == [Swap { failed: 1, spare: 2 }]
+  expect spares.swaps(3, [2]) == [Swap { failed: 2, spare: 0 }]
+}
+
+test "with no spare, there's no swap" {
+  var spares = Spares(2, [0, 1])
+  expect spares.swaps(9, [0, 1]).is_empty()
+}
