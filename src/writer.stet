@@ -1,0 +1,115 @@
+// The rules that the writer follows. Each method takes one event, and returns the requests to send.
+import ./layout { EntryId, NodeId }
+import ./messages { Reply, Request }
+import ./metadata { Record }
+import ./replication { Receipt, Replication }
+import ./spares { Spares }
+
+pub type Writer {
+  // The latest version that the writer knows the store has taken.
+  pub readonly record: Record,
+
+  // Every entry that it has been given, whether or not that's acknowledged yet.
+  pub readonly entries: List<Text>,
+  pub readonly replication: Replication,
+
+  // The replication's layout has a swap that the store hasn't confirmed. Until it does, a reader
+  // may look in either group, so nothing is acknowledged.
+  pub readonly is_swapping: Bool = false,
+
+  // A reader has taken over, so the writer has stopped for good.
+  pub readonly is_fenced: Bool = false,
+  spares: Spares,
+}
+  claim @record.state == :open
+  claim @replication.start == 0 and @replication.end <= @entries.size
+  claim @record.layout.current().first <= @replication.end
+  claim @replication.layout.agrees_before(@record.layout, @replication.end)
+  claim @is_swapping or @replication.layout == @record.layout
+
+pub fn Writer.new(record: Record, node_count: Size) -> Writer {
+  require record.state == :open, record.layout.current().first == 0
+
+  Writer {
+    record,
+    entries: [],
+    replication: Replication(record.layout, 0),
+    spares: Spares(node_count, record.layout.current().group),
+  }
+}
+
+// The writer has told its application that the entries before this one are safe.
+pub fn Writer.acknowledged(self) -> Size { @replication.end }
+
+pub fn Writer.append(edit self, take payload: Text) -> List<Request> {
+  claim @entries == old @entries + [old payload]
+
+  @entries.push(payload)
+  if @is_fenced or @is_swapping { [] } else { @appends_from(@entries.size - 1) }
+}
+
+pub fn Writer.on_reply(edit self, reply: Reply) -> List<Request> {
+  if @is_fenced { return [] }
+
+  match reply {
+    :node(node, :appended(entry)) => {
+      @spares.on_answer(node)
+      @replication.add(Receipt { node, entry })
+      @acknowledge()
+    }
+    :node(_, :refused) => @is_fenced = true
+    :node(_, _) => {}  // The other replies are for readers.
+    :store(record) => if record.state != :open {
+      @is_fenced = true
+    } else if @is_swapping and record == @proposal() {
+      @record = record
+      @is_swapping = false
+      @acknowledge()
+      return @appends_from(@acknowledged())
+    }
+  }
+
+  []
+}
+
+// Sends again whatever is unanswered, or starts to swap out a node that has stayed silent.
+pub fn Writer.on_timeout(edit self) -> List<Request> {
+  // Silence acknowledges nothing.
+  claim @acknowledged() == (old self).acknowledged()
+
+  if @is_fenced { return [] }
+  if not @is_swapping {
+    swap = @spares.on_timeout(@awaited()) else return @appends_from(@acknowledged())
+
+    // allow(slow-guard): it looks at one group, once for each swap.
+    @replication.swap(swap)
+    @is_swapping = true
+  }
+
+  [:store(:replace(@proposal()))]
+}
+
+// The record with the swap in it.
+pub fn Writer.proposal(self) -> Record { @record.next(:open, @replication.layout) }
+
+fn Writer.acknowledge(edit self) {
+  if @is_swapping { return }
+  while @replication.end < @entries.size and @replication.confirm_next() {}
+}
+
+fn Writer.awaited(self) -> List<NodeId> {
+  var nodes = List<NodeId>()
+  for entry in @acknowledged()..@entries.size { nodes.append(@replication.awaited(entry)) }
+  nodes
+}
+
+fn Writer.appends_from(self, first: EntryId) -> List<Request> {
+  var requests = List<Request>()
+  for entry in first..@entries.size {
+    for node in @replication.awaited(entry) {
+      requests.push(:node(node, :append(entry, @entries[entry], @acknowledged())))
+    }
+  }
+
+  requests
+}
