@@ -32,12 +32,10 @@ pub spec fn is_ruled_out(record: Record, denials: Set<NodeId>, entry: EntryId) -
   record.layout.nodes_for(entry).count(node => denials.has(node)) > quorums.copies - quorums.acks
 }
 
-pub fn Search.new(record: Record, start: EntryId, node_count: Size) -> Search {
-  Search {
-    record,
-    replication: Replication(record.layout, start),
-    spares: Spares(node_count, record.layout.current().group),
-  }
+pub fn Search.new(take record: Record, start: EntryId, node_count: Size) -> Search {
+  replication = Replication(copy record.layout, start)
+  spares = Spares(node_count, record.layout.current().group)
+  Search { record, replication, spares }
 }
 
 // The entry that's being searched for. Once the search has finished, it's the log's length.
