@@ -30,6 +30,8 @@ pub type Node {
 }
   claim @is_fenced or every _, stored in @entries { stored.source == :writer }
 
+pub fn Node.new() -> Node { Node {} }
+
 pub spec fn Node.has_from_writer(self, entry: EntryId) -> Bool {
   @entries.get(entry) is some(stored) and stored.source == :writer
 }

@@ -1,0 +1,69 @@
+// Connects the nodes, the store, the writer and the readers. Each method is one thing that can
+// happen, and the caller chooses their order. A crash needs no method, since it only means that
+// nothing is delivered to someone.
+import ./layout { Quorums }
+import ./messages { Reply, Request }
+import ./metadata { Store }
+import ./network { Client, Network, PacketId }
+import ./reader { Reader }
+import ./storage { Node }
+import ./writer { Writer }
+
+pub type Cluster {
+  pub readonly nodes: List<Node>,
+  pub readonly store: Store,
+  pub readonly writer: Writer,
+  pub readonly readers: List<Reader>,
+  pub readonly network: Network,
+}
+
+pub fn Cluster.new(quorums: Quorums, node_count: Size, reader_count: Size) -> Cluster {
+  require quorums.group_size <= node_count
+
+  store = Store(quorums)
+  writer = Writer(store.record, node_count)
+  readers = List.filled_by(reader_count, id => Reader(id, node_count))
+  Cluster { nodes: List.filled(node_count, Node()), store, writer, readers, network: Network() }
+}
+
+// The application gives the writer an entry.
+pub fn Cluster.append(edit self, take payload: Text) {
+  @network.send_requests(:writer, @writer.append(payload))
+}
+
+pub fn Cluster.time_out(edit self, client: Client) {
+  requests = match client {
+    :writer => @writer.on_timeout()
+    :reader(id) => @readers[id].on_timeout()
+  }
+
+  @network.send_requests(client, requests)
+}
+
+// The packet stays in the network, so it can arrive again until it's discarded.
+pub fn Cluster.deliver(edit self, id: PacketId) {
+  match copy @network.packets[id] {
+    :request(client, request) => @serve(client, request)
+    :reply(client, reply) => @answer(client, reply)
+  }
+}
+
+pub fn Cluster.discard(edit self, id: PacketId) { @network.discard(id) }
+
+fn Cluster.serve(edit self, client: Client, request: Request) {
+  reply: Reply = match request {
+    :node(node, asked) => :node(node, @nodes[node].handle(asked))
+    :store(asked) => :store(@store.handle(asked))
+  }
+
+  @network.send(:reply(client, reply))
+}
+
+fn Cluster.answer(edit self, client: Client, reply: Reply) {
+  requests = match client {
+    :writer => @writer.on_reply(reply)
+    :reader(id) => @readers[id].on_reply(reply)
+  }
+
+  @network.send_requests(client, requests)
+}

@@ -1,0 +1,165 @@
+import random
+import ./audit { broken_rule }
+import ./layout { NodeId }
+import ./metadata { Seal }
+import ./network { Packet }
+
+type Peer = store | node(NodeId)
+
+fn ends_of(packet: Packet) -> (Client, Peer) {
+  match packet {
+    :request(client, :node(node, _)) | :reply(client, :node(node, _)) => (client, :node(node))
+    :request(client, :store(_)) | :reply(client, :store(_)) => (client, :store)
+  }
+}
+
+// Delivers the packets that pass the test, oldest first, until none is left. The rest are held up.
+fn Cluster.deliver_where(edit self, passes: fn(Packet) -> Bool) {
+  while @network.packets.keys().filter(id => passes(@network.packets[id])).min() is some(id) {
+    @deliver(id)
+    @discard(id)
+    expect broken_rule(self) is none
+  }
+}
+
+// Lets a client talk to just these peers.
+fn Cluster.connect(edit self, client: Client, peers: [Peer]) {
+  @deliver_where(packet => ends_of(packet).0 == client and peers.has(ends_of(packet).1))
+}
+
+// Takes a reader as far as having the recovering record.
+fn Cluster.start_reader(edit self, id: Size) {
+  @time_out(:reader(id))
+  @connect(:reader(id), [:store])
+}
+
+// Nodes 0, 1 and 2 are the group, and node 3 is spare. Entry 0 is on its way to them.
+fn cluster_with_entry(acks: Size = 2) -> Cluster {
+  var cluster = Cluster(Quorums { group_size: 3, copies: 3, acks }, 4, 2)
+  cluster.append("a")
+  cluster
+}
+
+test "two readers find different ends, and both accept the first seal" {
+  var cluster = cluster_with_entry()
+  cluster.connect(:writer, [:node(0)])
+  cluster.start_reader(0)
+  cluster.start_reader(1)
+  cluster.connect(:reader(0), [:node(1), :node(2)])
+  cluster.connect(:reader(1), [:node(0), :node(1)])
+
+  winner = each(0, 1)
+  cluster.connect(:reader(winner), [:store])
+  cluster.connect(:reader(1 - winner), [:store])
+  for reader in cluster.readers {
+    expect reader.proposal()?.state == :sealed(Seal { length: reader.id, reader: reader.id })
+    expect reader.seal == Seal { length: winner, reader: winner }
+  }
+}
+
+test "an acknowledged entry on silent nodes isn't given up" {
+  var cluster = cluster_with_entry()
+  cluster.connect(:writer, [:node(0), :node(1)])
+  cluster.start_reader(0)
+  cluster.deliver_where(
+    packet => packet is :request(_, :node(_, :fence)) | :reply(_, :node(_, :fenced(_)))
+  )
+  for _ in 0..20 {
+    cluster.time_out(:reader(0))
+    cluster.connect(:reader(0), [:store, :node(2), :node(3)])
+  }
+
+  expect cluster.store.record.state == :recovering
+  cluster.connect(:reader(0), [:store, :node(1), :node(2)])
+  expect cluster.readers[0].seal?.length == 1
+}
+
+test "a node whose fence was lost can't deny an entry and then take it" {
+  var cluster = cluster_with_entry()
+  cluster.start_reader(0)
+  cluster.connect(:reader(0), [:node(1)])
+  cluster.connect(:writer, [:node(0)])
+  cluster.deliver_where(packet => packet is :request(_, :node(0, :fence)) | :reply(_, :node(0, _)))
+  cluster.deliver_where(packet => packet is :request(_, :node(1 | 2, :read(_))) | :reply(_, _))
+  cluster.connect(:reader(0), [:store])
+  expect cluster.readers[0].seal?.length == 0
+
+  cluster.connect(:writer, [:node(2)])
+  expect cluster.writer.is_fenced and cluster.writer.acknowledged() == 0
+}
+
+test "the writer can't escape a fence by swapping in a spare" {
+  var cluster = cluster_with_entry(acks: 3)
+  cluster.connect(:writer, [:node(0), :node(1)])
+  for _ in 0..3 { cluster.time_out(:writer) }
+  cluster.start_reader(0)
+  cluster.connect(:reader(0), [:store, :node(2)])
+  cluster.connect(:writer, [:store, :node(3)])
+  expect cluster.readers[0].seal?.length == 0
+  expect cluster.writer.is_fenced and cluster.writer.acknowledged() == 0
+}
+
+test "a swap that beats the reader's mark is searched, even if it's acknowledged after the seal" {
+  var cluster = cluster_with_entry(acks: 3)
+  cluster.connect(:writer, [:node(0), :node(1)])
+  for _ in 0..3 { cluster.time_out(:writer) }
+  cluster.time_out(:reader(0))
+  cluster.deliver_where(packet => packet is :request(_, :store(:fetch)))
+  cluster.connect(:writer, [:store])
+  cluster.deliver_where(packet => packet is :request(:writer, :node(3, _)))
+
+  cluster.connect(:reader(0), [:store, :node(0), :node(1), :node(2), :node(3)])
+  expect cluster.readers[0].seal?.length == 1 and cluster.writer.acknowledged() == 0
+  cluster.connect(:writer, [:node(3)])
+  expect cluster.writer.acknowledged() == 1
+}
+
+test "a reader's swap is only published with its seal" {
+  var cluster = cluster_with_entry(acks: 3)
+  cluster.connect(:writer, [:node(0), :node(1), :node(2)])
+  cluster.start_reader(0)
+  for _ in 0..4 {
+    cluster.time_out(:reader(0))
+    cluster.connect(:reader(0), [:store, :node(0), :node(1)])
+  }
+
+  expect cluster.store.record.layout.current().group == [0, 1, 2]
+  cluster.connect(:reader(0), [:store, :node(0), :node(1), :node(3)])
+  expect cluster.store.record.layout.current().group == [0, 1, 3]
+  expect cluster.readers[0].seal?.length == 1
+}
+
+fn Cluster.take_random_step(edit self, edit rng: random.Rng, may_recover: Bool) {
+  roll = rng.below(20)
+  if roll == 0 {
+    @append("entry {@writer.entries.size}")
+  } else if roll == 1 {
+    @time_out(:writer)
+  } else if roll == 2 and may_recover {
+    @time_out(:reader(rng.below(@readers.size)))
+  } else if rng.choice(@network.packets.keys()) is some(id) {
+    if rng.below(5) > 0 { @deliver(id) }
+    if rng.below(5) > 0 { @discard(id) }
+  }
+}
+
+test "the rules hold in any order of events, and the log is sealed once the faults stop" (
+  seed: u64,
+) {
+  var rng = random.new(seed)
+  group_size = rng.between(1, 4)
+  copies = rng.between(1, group_size)
+  quorums = Quorums { group_size, copies, acks: rng.between(1, copies) }
+  var cluster = Cluster(quorums, group_size + rng.below(3), 3)
+  recovery_starts = rng.below(300)
+  for step in 0..recovery_starts + rng.below(300) {
+    was = copy cluster.store.record
+    cluster.take_random_step(edit rng, step >= recovery_starts)
+    expect broken_rule(cluster) is none
+    if was.state is :sealed(_) { expect cluster.store.record == was }
+  }
+
+  for id in 0..3 { cluster.time_out(:reader(id)) }
+  cluster.deliver_where(_ => true)
+  expect cluster.readers.all(reader => reader.seal is not none)
+}

@@ -1,0 +1,28 @@
+// The packets that are on their way. The network may lose, repeat, delay and reorder them, but it
+// never changes one or makes one up.
+import ./messages { Reply, Request }
+import ./metadata { ReaderId }
+
+pub type Client = writer | reader(ReaderId)
+pub type Packet = request(from: Client, Request) | reply(to: Client, Reply)
+
+// Packets are numbered from 0, in the order that they were sent.
+pub type PacketId = Size
+
+pub type Network {
+  pub readonly packets: Map<PacketId, Packet> = Map(),
+  pub readonly sent: Size = 0,
+}
+
+pub fn Network.new() -> Network { Network {} }
+
+pub fn Network.send(edit self, take packet: Packet) {
+  @packets[@sent] = packet
+  @sent += 1
+}
+
+pub fn Network.send_requests(edit self, from: Client, take requests: List<Request>) {
+  for request in take requests { @send(:request(from, request)) }
+}
+
+pub fn Network.discard(edit self, id: PacketId) { _ = @packets.swap_remove(id) }
