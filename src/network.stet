@@ -6,6 +6,12 @@ import ./metadata { ReaderId }
 pub type Client = writer | reader(ReaderId)
 pub type Packet = request(from: Client, Request) | reply(to: Client, Reply)
 
+pub fn Packet.client(self) -> Client {
+  match self {
+    :request(client, _) | :reply(client, _) => client
+  }
+}
+
 // Packets are numbered from 0, in the order that they were sent.
 pub type PacketId = Size
 

@@ -1,0 +1,29 @@
+// What a run simulates. The fields are the command's options, and their comments are its help.
+import cli
+import ./layout { Quorums }
+
+pub type Count = Size where it >= 1, "has to be at least 1"
+pub type Percent = Int where 0 <= it <= 100, "has to be from 0 to 100"
+pub type Span = Duration where it > 0s, "has to be more than 0s"
+
+// Simulates a writer that stripes a log over storage nodes, and readers that race to seal it.
+pub data Scenario {
+  seed: u64 = 1,        // the same seed and options give the same run
+  nodes: Count = 8,     // storage nodes in all
+  group: Count = 4,     // nodes that a range of entries is striped over
+  copies: Count = 3,    // nodes that each entry is sent to
+  acks: Count = 2,      // copies that it takes to acknowledge an entry
+  entries: Size = 60,   // entries that the writer sends before it stops
+  readers: Count = 3,   // readers that recover at once
+  loss: Percent = 5,    // percent of packets that are lost
+  patience: Span = 1m,  // simulated time without progress that ends the run
+}
+  where acks <= copies, "--acks can't be more than --copies",
+    copies <= group, "--copies can't be more than --group",
+    group <= nodes, "--group can't be more than --nodes"
+
+pub Scenario is cli.Cli
+
+pub fn Scenario.quorums(self) -> Quorums {
+  Quorums { group_size: @group, copies: @copies, acks: @acks }
+}
