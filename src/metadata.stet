@@ -17,6 +17,10 @@ pub fn Record.new(quorums: Quorums) -> Record {
   Record { version: 0, state: :open, layout: Layout(quorums) }
 }
 
+pub fn Record.seal(self) -> Seal? {
+  if @state is :sealed(seal) { seal } else { none }
+}
+
 // Proposes the version that follows this one.
 pub fn Record.next(self, state: State, layout: Layout) -> Record {
   Record { version: @version + 1, state, layout }

@@ -2,9 +2,9 @@
 import cli
 import ./layout { Quorums }
 
-pub type Count = Size where it >= 1, "has to be at least 1"
-pub type Percent = Int where 0 <= it <= 100, "has to be from 0 to 100"
-pub type Span = Duration where it > 0s, "has to be more than 0s"
+pub type Count = u32 where it >= 1
+pub type Percent = Int where 0 <= it <= 100
+pub type Span = Duration where it > 0s, "must be more than 0s"
 
 // Simulates a writer that stripes a log over storage nodes, and readers that race to seal it.
 pub data Scenario {
@@ -13,7 +13,7 @@ pub data Scenario {
   group: Count = 4,     // nodes that a range of entries is striped over
   copies: Count = 3,    // nodes that each entry is sent to
   acks: Count = 2,      // copies that it takes to acknowledge an entry
-  entries: Size = 60,   // entries that the writer sends before it stops
+  entries: u32 = 60,    // entries that the writer sends before it stops
   readers: Count = 3,   // readers that recover at once
   loss: Percent = 5,    // percent of packets that are lost
   patience: Span = 1m,  // simulated time without progress that ends the run

@@ -7,18 +7,20 @@ fn run(scenario: Scenario) -> Cluster {
   simulation.cluster
 }
 
+fn pick(edit rng: random.Rng, low: u32, high: u32) -> u32 { u32(rng.between(low, high)) }
+
 fn random_scenario(seed: u64) -> Scenario {
   var rng = random.new(seed)
-  group = rng.between(1, 5)
-  copies = rng.between(1, group)
+  group = pick(edit rng, 1, 5)
+  copies = pick(edit rng, 1, group)
   Scenario {
     seed,
-    nodes: group + rng.below(4),
+    nodes: pick(edit rng, group, group + 3),
     group,
     copies,
-    acks: rng.between(1, copies),
-    entries: rng.below(25),
-    readers: rng.between(1, 4),
+    acks: pick(edit rng, 1, copies),
+    entries: pick(edit rng, 0, 24),
+    readers: pick(edit rng, 1, 4),
     loss: rng.below(40),
   }
 }

@@ -1,0 +1,54 @@
+// What the command prints when a run is over.
+import ./cluster { Cluster }
+import ./layout { EntryId, NodeId }
+import ./metadata { Record }
+
+pub fn summary(cluster: Cluster) -> Text {
+  record = cluster.store.record
+  writer = cluster.writer
+  var text = placement(record)
+  text.add("\nWriter: {writer.entries.size} written, {writer.acknowledged()} acknowledged\n")
+  for reader in cluster.readers {
+    view = if reader.seal is some(seal) { last_entry(seal.length) } else { "saw no seal" }
+    text.add("Reader {reader.id}: {view}\n")
+  }
+
+  text + match record.seal() {
+    some(seal) => "Final length: {seal.length}, sealed by reader {seal.reader}\n"
+    none => "Not sealed: the readers heard too little to tell where the log ends\n"
+  }
+}
+
+fn last_entry(length: Size) -> Text {
+  if length == 0 { "the log is empty" } else { "the last entry is {length - 1}" }
+}
+
+// One line for each range of entries, with the group that holds it.
+fn placement(record: Record) -> Text {
+  segments = record.layout.segments
+  ranges = List.filled_by(segments.size, at => {
+    entry_range(segments[at].first, segments.get(at + 1)?.first else record.seal()?.length)
+  })
+
+  width = ranges.map(range => range.size).max() else panic("a layout has a segment")
+  var text = "Placement, from version {record.version} of the record:\n"
+  for at, segment in segments {
+    text.add("  {ranges[at].pad_end(width)}  {node_list(segment.group)}\n")
+  }
+
+  text
+}
+
+fn entry_range(first: EntryId, end: EntryId?) -> Text {
+  some(past) = end else return "entries from {first}"
+  match past - first {
+    0 => "no entries"
+    1 => "entry {first}"
+    else => "entries {first}-{past - 1}"
+  }
+}
+
+pub fn node_list(nodes: [NodeId]) -> Text {
+  numbers = nodes.map(node => "{node}").join(" ")
+  if nodes.size == 1 { "node {numbers}" } else { "nodes {numbers}" }
+}
