@@ -41,6 +41,7 @@ test "options that make no sense are refused" with scenarios {
     ("--nodes 3", "--group can't be more than --nodes"),
     ("--acks 0", "must be at least 1"),
     ("--readers 0", "must be at least 1"),
+    ("--reader-crashes 3", "--reader-crashes must be less than --readers"),
     ("--loss 101", "must be 0 to 100"),
     ("--patience 0s", "must be more than 0s"),
   )

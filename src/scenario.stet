@@ -6,23 +6,30 @@ pub type Count = u32 where it >= 1
 pub type Percent = Int where 0 <= it <= 100
 pub type Span = Duration where it > 0s, "must be more than 0s"
 
+pub type WriterFate = crash | stall
+
 // Simulates a writer that stripes a log over storage nodes, and readers that race to seal it.
 pub data Scenario {
-  seed: u64 = 1,        // the same seed and options give the same run
-  nodes: Count = 8,     // storage nodes in all
-  group: Count = 4,     // nodes that a range of entries is striped over
-  copies: Count = 3,    // nodes that each entry is sent to
-  acks: Count = 2,      // copies that it takes to acknowledge an entry
-  entries: u32 = 60,    // entries that the writer sends before it stops
-  readers: Count = 3,   // readers that recover at once
-  loss: Percent = 5,    // percent of packets that are lost
-  patience: Span = 1m,  // simulated time without progress that ends the run
+  seed: u64 = 1,                // the same seed and options give the same run
+  nodes: Count = 8,             // storage nodes in all
+  group: Count = 4,             // nodes that a range of entries is striped over
+  copies: Count = 3,            // nodes that each entry is sent to
+  acks: Count = 2,              // copies that it takes to acknowledge an entry
+  entries: u32 = 60,            // entries that the writer sends before it stops
+  readers: Count = 3,           // readers that recover at once
+  writer: WriterFate = :crash,  // how it stops. After a stall, it writes on until it's fenced
+  reader_crashes: u32 = 0,      // readers that crash while they recover
+  failures: u32 = 2,            // times that a running node of the current group goes down
+  outage: Span = 1s,            // how long a node stays down
+  loss: Percent = 5,            // percent of packets that are lost
+  patience: Span = 1m,          // simulated time without progress that ends the run
 }
   where acks <= copies, "--acks can't be more than --copies",
     copies <= group, "--copies can't be more than --group",
-    group <= nodes, "--group can't be more than --nodes"
+    group <= nodes, "--group can't be more than --nodes",
+    reader_crashes < readers, "--reader-crashes must be less than --readers"
 
-pub Scenario is cli.Cli
+pub Scenario is cli.Cli { writer as "--writer" }
 
 pub fn Scenario.quorums(self) -> Quorums {
   Quorums { group_size: @group, copies: @copies, acks: @acks }

@@ -84,6 +84,10 @@ fn Search.on_denial(edit self, node: NodeId) -> Bool {
 fn Search.on_restored(edit self, node: NodeId) -> Bool {
   require @step is :restoring(_)
 
+  // A receipt from a node that's swapped out isn't kept. If the node were swapped back in, that
+  // could complete the quorum with no reply left to move the search on.
+  if not @replication.awaited(@entry()).has(node) { return false }
+
   @replication.add(Receipt { node, entry: @entry() })
   if not @replication.confirm_next() { return false }
   @step = :reading

@@ -50,3 +50,14 @@ test "a swap moves restores to the spare, but reads stay with the writer's group
   expect not search.on_reply(4, :absent(1))
   expect search.requests() == [:node(1, :read(1)), :node(2, :read(1)), :node(3, :read(1))]
 }
+
+test "a restore goes on when a node that answered too late is swapped back in" {
+  var search = new_search(acks: 3)
+  _ = search.on_reply(0, :found(0, "a"))
+  for node in [0, 2] { _ = search.on_reply(node, :restored(0)) }
+  for _ in 0..3 { search.on_timeout() }
+  expect not search.on_reply(1, :restored(0))
+  for _ in 0..3 { search.on_timeout() }
+  expect search.requests() == [:node(1, :restore(0, "a"))]
+  expect search.on_reply(1, :restored(0))
+}

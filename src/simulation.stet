@@ -3,6 +3,7 @@
 import random
 import ./agenda { Agenda }
 import ./cluster { Cluster }
+import ./layout { NodeId }
 import ./network { Client, PacketId }
 import ./scenario { Scenario }
 
@@ -13,11 +14,25 @@ const timeout = 25ms
 // The readers take a writer for dead if it acknowledges nothing for this long.
 const suspicion = 1s
 
+// Faults are spread over about this long a recovery, so that they land in each of its steps.
+const recovery_time = 150ms
+
 // Of the packets that aren't lost, some are slow enough to cause timeouts, and some arrive twice.
 const slow_percent = 3
 const repeat_percent = 2
 
-type Event = next_entry | timeout(Client) | arrival(PacketId)
+// When a client stops, this many of its requests that are on their way turn out not to have left
+// it.
+const unsent_percent = 50
+
+type Event =
+  | next_entry
+  | timeout(Client)
+  | arrival(PacketId)
+  | node_fails
+  | node_returns(NodeId)
+  | writer_wakes
+  | crash(Client)
 
 pub type Simulation {
   pub readonly cluster: Cluster,
@@ -25,58 +40,126 @@ pub type Simulation {
   rng: random.Rng,
   agenda: Agenda<Event>,
   crashed: Set<Client> = Set(),
+  down: Set<NodeId> = Set(),
+  has_writer_stopped: Bool = false,
+
+  // While the writer is stalled, this has its events, which wait for it to wake.
+  held: List<Event>? = none,
   have_readers_started: Bool = false,
   last_progress: Duration = 0s,
 }
 
 pub fn Simulation.new(scenario: Scenario) -> Simulation {
-  var agenda = Agenda<Event>()
+  var agenda = Agenda<Event>(), rng = random.new(scenario.seed)
   agenda.add(0s, :next_entry)
   agenda.add(timeout, :timeout(:writer))
+  run_time = entry_interval * scenario.entries + recovery_time
+  for _ in 0..scenario.failures { agenda.add(between(edit rng, 0s, run_time), :node_fails) }
+
   cluster = Cluster(scenario.quorums(), scenario.nodes, scenario.readers)
-  Simulation { cluster, scenario, rng: random.new(scenario.seed), agenda }
+  Simulation { cluster, scenario, rng, agenda }
 }
 
-// Runs one event. Returns false once nothing is left to happen, or the patience has run out.
+// Runs one event. Returns false once everyone has finished, or the patience has run out.
 pub fn Simulation.step(edit self) -> Bool {
-  event = @agenda.next() else return false
+  if @is_over() { return false }
+  event = @agenda.next() else panic("a client that's running has a timer, and a packet an arrival")
   if @agenda.now - @last_progress > @scenario.patience { return false }
+  if @held is not none and @waits_for_writer(event) {
+    if edit @held is some(held) { held.push(event) }
+    return true
+  }
 
   first_new = @cluster.network.sent
   match event {
     :next_entry => @feed_writer()
     :timeout(client) => @time_out(client)
     :arrival(id) => @arrive(id)
+    :node_fails => @fail_node()
+    :node_returns(node) => _ = @down.swap_remove(node)
+    :writer_wakes => @wake_writer()
+    :crash(client) => @crash(client)
   }
 
   for id in first_new..@cluster.network.sent { @transmit(id) }
   true
 }
 
+fn Simulation.is_over(self) -> Bool {
+  @cluster.network.packets.is_empty()
+    and not @is_running(:writer)
+    and @cluster.readers.all(reader => not @is_running(:reader(reader.id)))
+}
+
 fn Simulation.feed_writer(edit self) {
   if not @is_running(:writer) { return }
 
-  sent = @cluster.writer.entries.size
-  if sent < @scenario.entries and sent - @cluster.writer.acknowledged() < max_unacknowledged {
-    @cluster.append("message {sent}")
+  @agenda.add(entry_interval, :next_entry)
+  written = @cluster.writer.entries.size
+  has_more = written < @scenario.entries or @has_writer_stopped
+  if has_more and written - @cluster.writer.acknowledged() < max_unacknowledged {
+    @cluster.append("message {written}")
   }
 
   // It stops in the middle of sending its last entry, which leaves the end of the log in doubt.
-  if @cluster.writer.entries.size == @scenario.entries { return @stop_writer() }
-  if @agenda.now - @last_progress >= suspicion { @start_readers() }
-  @agenda.add(entry_interval, :next_entry)
+  if not @has_writer_stopped and @cluster.writer.entries.size == @scenario.entries {
+    @stop_writer()
+  }
+
+  if @has_writer_stopped or @agenda.now - @last_progress >= suspicion { @start_readers() }
 }
 
 fn Simulation.stop_writer(edit self) {
-  @crashed.add(:writer)
-  @start_readers()
+  @has_writer_stopped = true
+  match @scenario.writer {
+    :crash => @crash(:writer)
+    :stall => {
+      @held = []
+      @agenda.add(between(edit @rng, 1ms, recovery_time), :writer_wakes)
+    }
+  }
+}
+
+fn Simulation.waits_for_writer(edit self, event: Event) -> Bool {
+  match event {
+    :next_entry | :timeout(:writer) => true
+    :arrival(id) => match @cluster.network.packets[id] {
+      :request(:writer, _) => @chance(unsent_percent)
+      :reply(:writer, _) => true
+      else => false
+    }
+    else => false
+  }
+}
+
+fn Simulation.wake_writer(edit self) {
+  held = @held.take() else panic("only a stalled writer wakes")
+  for event in held { @agenda.add(between(edit @rng, 0s, 10ms), event) }
+}
+
+fn Simulation.crash(edit self, client: Client) {
+  if @is_running(client) { @crashed.add(client) }
+}
+
+// A spare's failure would seldom be noticed, so this picks a node that's in use.
+fn Simulation.fail_node(edit self) {
+  running = @cluster.store.record.layout.current().group.filter(node => not @down.has(node))
+  node = @rng.choice(running) else return
+  @down.add(node)
+  @agenda.add(@scenario.outage, :node_returns(node))
 }
 
 fn Simulation.start_readers(edit self) {
   if @have_readers_started { return }
 
   @have_readers_started = true
-  for id in 0..@scenario.readers { @agenda.add(@between(10ms, 40ms), :timeout(:reader(id))) }
+  for id in 0..@cluster.readers.size {
+    start = between(edit @rng, 10ms, 40ms)
+    @agenda.add(start, :timeout(:reader(id)))
+    if id < @scenario.reader_crashes {
+      @agenda.add(start + between(edit @rng, 0s, recovery_time), :crash(:reader(id)))
+    }
+  }
 }
 
 fn Simulation.time_out(edit self, client: Client) {
@@ -87,7 +170,12 @@ fn Simulation.time_out(edit self, client: Client) {
 }
 
 fn Simulation.transmit(edit self, id: PacketId) {
-  delay = if @chance(slow_percent) { @between(10ms, 100ms) } else { @between(1ms, 10ms) }
+  delay = if @chance(slow_percent) {
+    between(edit @rng, 10ms, 100ms)
+  } else {
+    between(edit @rng, 1ms, 10ms)
+  }
+
   @agenda.add(delay, :arrival(id))
 }
 
@@ -105,8 +193,8 @@ fn Simulation.is_lost(edit self, id: PacketId) -> Bool {
   if @chance(@scenario.loss) { return true }
 
   match @cluster.network.packets[id] {
-    // A client's last requests may not have left it when it crashed.
-    :request(client, _) => @crashed.has(client) and @chance(50)
+    :request(_, :node(node, _)) if @down.has(node) => true
+    :request(client, _) => @crashed.has(client) and @chance(unsent_percent)
     :reply(client, _) => @crashed.has(client)
   }
 }
@@ -132,6 +220,6 @@ fn Simulation.is_running(self, client: Client) -> Bool {
 
 fn Simulation.chance(edit self, percent: Int) -> Bool { @rng.below(100) < percent }
 
-fn Simulation.between(edit self, low: Duration, high: Duration) -> Duration {
-  Duration.from_ms(@rng.between(low.ms(), high.ms()))
+fn between(edit rng: random.Rng, low: Duration, high: Duration) -> Duration {
+  Duration.from_ms(rng.between(low.ms(), high.ms()))
 }

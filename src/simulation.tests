@@ -13,6 +13,7 @@ fn random_scenario(seed: u64) -> Scenario {
   var rng = random.new(seed)
   group = pick(edit rng, 1, 5)
   copies = pick(edit rng, 1, group)
+  readers = pick(edit rng, 1, 4)
   Scenario {
     seed,
     nodes: pick(edit rng, group, group + 3),
@@ -20,13 +21,49 @@ fn random_scenario(seed: u64) -> Scenario {
     copies,
     acks: pick(edit rng, 1, copies),
     entries: pick(edit rng, 0, 24),
-    readers: pick(edit rng, 1, 4),
+    readers,
+    writer: if rng.chance(0.5) { :crash } else { :stall },
+    reader_crashes: pick(edit rng, 0, readers - 1),
+    failures: pick(edit rng, 0, 5),
+    outage: between(edit rng, 1ms, 2s),
     loss: rng.below(40),
   }
 }
 
-test "every reader learns the seal" (seed: u64) {
-  expect run(random_scenario(seed)).readers.all(reader => reader.seal is not none)
+test "every reader that survives learns the seal" (seed: u64) {
+  scenario = random_scenario(seed)
+  survivors = run(scenario).readers[scenario.reader_crashes..]
+  expect survivors.all(reader => reader.seal is not none)
+}
+
+test "a reader once hung in this run, after swapping a node out and back in" {
+  expect run(random_scenario(6725334241309985545)).readers[0].seal is not none
+}
+
+test "the log is sealed though a node never comes back" (seed: u64) {
+  cluster = run(Scenario { seed, entries: 20, failures: 1, outage: 1h })
+  expect cluster.store.record.seal() is not none
+}
+
+test "with its only node down, the log is never sealed" {
+  scenario = Scenario { group: 1, nodes: 1, copies: 1, acks: 1, failures: 20, outage: 1h }
+  expect run(Scenario { ..scenario, patience: 5s }).store.record.state == :recovering
+}
+
+test "the writer swaps out a failed node and carries on" {
+  var swaps = 0
+  for seed in 0..10 {
+    writer = run(Scenario { seed: u64(seed), acks: 3, failures: 1, outage: 1h, loss: 0 }).writer
+    expect writer.entries.size == 60
+    swaps += writer.record.layout.segments.size - 1
+  }
+
+  expect swaps > 0  // A node may fail too late for the writer to notice, but not in every run.
+}
+
+test "a stalled writer wakes, and is fenced out" (seed: u64) {
+  writer = run(Scenario { seed, entries: 5, writer: :stall }).writer
+  expect writer.is_fenced
 }
 
 test "an empty log is sealed with length 0" {
@@ -39,8 +76,8 @@ test "if nothing gets through, the run ends with the log still open" {
 
 test "some seeds make readers find different ends" {
   var races = 0
-  for seed in 0..40 {
-    cluster = run(Scenario { seed: u64(seed), entries: 5 })
+  for seed in 0..100 {
+    cluster = run(Scenario { seed: u64(seed), entries: 5, failures: 0 })
     proposed = cluster.readers.filter_map(reader => reader.proposal()?.state)
     lengths =
       proposed.filter_map(state => if state is :sealed(seal) { some(seal.length) } else { none })

@@ -25,6 +25,8 @@ expect_sound_seal() {
 }
 
 for seed in $(seq 100); do
+  expect_exit 0 --seed "$seed" --writer stall --reader-crashes 2 --failures 4 --loss 20
+  expect_sound_seal
   expect_exit 0 --seed "$seed"
   expect_sound_seal
 done
