@@ -10,8 +10,11 @@ import ./simulation { Simulation }
 fn main() -> u8 {
   scenario = cli.read<Scenario>("sealog") catch e { return cli.report(e) }
   var simulation = Simulation(scenario)
-  while simulation.step() {}
+  while simulation.step() {
+    for line in simulation.take_story() { Console.print(line) }
+  }
 
+  Console.print("")
   Console.print(report.summary(simulation.cluster).trim_end())
   if simulation.cluster.store.record.seal() is none { 1 } else { 0 }
 }

@@ -3,9 +3,17 @@ import server/scenarios { CommandResult, run_command }
 
 fn with_tool(scene: fn()) { scenarios.run(main, autostart: false, scene) }
 
+const race: [u8] = embed "../test/race.out"
+
+test "a swap, a crash, and readers that propose different lengths" with scenarios {
+  with_tool(() => {
+    expect run_command("--seed 22") == CommandResult { stdout: race.utf8_lossy() }
+  })
+}
+
 test "with nothing to write, the log is sealed empty" with scenarios {
   with_tool(() => {
-    stdout = """
+    ending = """
       Placement, from version 2 of the record:
         no entries  nodes 0 1 2 3
 
@@ -14,7 +22,8 @@ test "with nothing to write, the log is sealed empty" with scenarios {
       Final length: 0, sealed by reader 0
 
       """
-    expect run_command("--entries 0 --readers 1") == CommandResult { stdout }
+    result = run_command("--entries 0 --readers 1")
+    expect result.exit_code == 0 and result.stderr == "" and result.stdout.ends_with(ending)
   })
 }
 

@@ -4,6 +4,7 @@ import random
 import ./agenda { Agenda }
 import ./cluster { Cluster }
 import ./layout { NodeId }
+import ./narration
 import ./network { Client, PacketId }
 import ./scenario { Scenario }
 
@@ -47,6 +48,7 @@ pub type Simulation {
   held: List<Event>? = none,
   have_readers_started: Bool = false,
   last_progress: Duration = 0s,
+  story: List<Text> = [],
 }
 
 pub fn Simulation.new(scenario: Scenario) -> Simulation {
@@ -76,13 +78,21 @@ pub fn Simulation.step(edit self) -> Bool {
     :timeout(client) => @time_out(client)
     :arrival(id) => @arrive(id)
     :node_fails => @fail_node()
-    :node_returns(node) => _ = @down.swap_remove(node)
+    :node_returns(node) => @return_node(node)
     :writer_wakes => @wake_writer()
     :crash(client) => @crash(client)
   }
 
   for id in first_new..@cluster.network.sent { @transmit(id) }
   true
+}
+
+// Returns the lines of the story that have been told since the last call.
+pub fn Simulation.take_story(edit self) -> List<Text> { replace(edit @story, []) }
+
+fn Simulation.tell(edit self, line: Str) {
+  time = "{@agenda.now.ms()}".pad_start(6)
+  @story.push("{time} ms  {line}")
 }
 
 fn Simulation.is_over(self) -> Bool {
@@ -114,6 +124,7 @@ fn Simulation.stop_writer(edit self) {
   match @scenario.writer {
     :crash => @crash(:writer)
     :stall => {
+      @tell("writer stalls")
       @held = []
       @agenda.add(between(edit @rng, 1ms, recovery_time), :writer_wakes)
     }
@@ -134,24 +145,35 @@ fn Simulation.waits_for_writer(edit self, event: Event) -> Bool {
 
 fn Simulation.wake_writer(edit self) {
   held = @held.take() else panic("only a stalled writer wakes")
+  @tell("writer wakes")
   for event in held { @agenda.add(between(edit @rng, 0s, 10ms), event) }
 }
 
 fn Simulation.crash(edit self, client: Client) {
-  if @is_running(client) { @crashed.add(client) }
+  if not @is_running(client) { return }
+
+  @tell("{narration.name(client)} crashes")
+  @crashed.add(client)
 }
 
 // A spare's failure would seldom be noticed, so this picks a node that's in use.
 fn Simulation.fail_node(edit self) {
   running = @cluster.store.record.layout.current().group.filter(node => not @down.has(node))
   node = @rng.choice(running) else return
+  @tell("node {node} goes down")
   @down.add(node)
   @agenda.add(@scenario.outage, :node_returns(node))
+}
+
+fn Simulation.return_node(edit self, node: NodeId) {
+  @tell("node {node} comes back")
+  _ = @down.swap_remove(node)
 }
 
 fn Simulation.start_readers(edit self) {
   if @have_readers_started { return }
 
+  @tell("the writer seems dead")
   @have_readers_started = true
   for id in 0..@cluster.readers.size {
     start = between(edit @rng, 10ms, 40ms)
@@ -182,11 +204,26 @@ fn Simulation.transmit(edit self, id: PacketId) {
 fn Simulation.arrive(edit self, id: PacketId) {
   if @is_lost(id) { return @cluster.discard(id) }
 
-  client = @cluster.network.packets[id].client()
-  was = @progress(client)
-  @cluster.deliver(id)
-  if @progress(client) > was { @last_progress = @agenda.now }
+  @deliver(id)
   if @chance(repeat_percent) { @transmit(id) } else { @cluster.discard(id) }
+}
+
+// Delivers a packet, and notes what it changed.
+fn Simulation.deliver(edit self, id: PacketId) {
+  client = @cluster.network.packets[id].client()
+  old_progress = @progress(client)
+  old_version = @cluster.store.record.version
+  old_status = narration.status(@cluster, client)
+  @cluster.deliver(id)
+
+  if @progress(client) > old_progress { @last_progress = @agenda.now }
+  if @cluster.store.record.version != old_version {
+    @tell("{narration.name(client)} saves {narration.record_change(@cluster.store.record)}")
+  }
+
+  if narration.status(@cluster, client) is some(status) and status != old_status {
+    @tell("{narration.name(client)} {status}")
+  }
 }
 
 fn Simulation.is_lost(edit self, id: PacketId) -> Bool {
