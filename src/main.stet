@@ -15,6 +15,7 @@ fn main() -> u8 {
   }
 
   Console.print("")
+  if scenario.map { Console.print(report.copy_map(simulation.cluster)) }
   Console.print(report.summary(simulation.cluster).trim_end())
   if simulation.cluster.store.record.seal() is none { 1 } else { 0 }
 }

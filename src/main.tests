@@ -11,6 +11,34 @@ test "a swap, a crash, and readers that propose different lengths" with scenario
   })
 }
 
+test "the map shows who stored each copy" with scenarios {
+  with_tool(() => {
+    expect run_command("--seed 7 --entries 6 --map").stdout.contains("""
+        entry  0 1 2 3 4 5 6 7
+            0  w w w . . . . .  not acknowledged
+            1  . w w w . . . .  not acknowledged
+            2  w . w w . . . .  not acknowledged
+            3  w w . r r . . .  not acknowledged
+            4  w w w . r . . .  not acknowledged
+            5  . . . w r r . .  not acknowledged
+      """)
+    expect run_command("--seed 22 --map").stdout
+        .lines()
+        .count(line => line.ends_with("past the end"))
+      == 1
+  })
+}
+
+test "a trace adds the packets, and changes nothing else" with scenarios {
+  with_tool(() => {
+    lines = run_command("--seed 22 --trace").stdout.lines().map(line => "{line}")
+    expect lines.filter(line => not line.contains(" -> ")).join("\n") + "\n" == race.utf8_lossy()
+    expect lines.any(line => line.ends_with("writer -> node 0: append 0, with 0 acknowledged"))
+    expect lines.any(line => line.ends_with("-> reader 1: absent 59"))
+    expect lines.any(line => line.ends_with("(lost)"))
+  })
+}
+
 test "with nothing to write, the log is sealed empty" with scenarios {
   with_tool(() => {
     ending = """

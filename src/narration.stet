@@ -1,9 +1,10 @@
 // The words for what happens during a run.
 import ./cluster { Cluster }
 import ./metadata { Record }
-import ./network { Client }
+import ./network { Client, Packet }
 import ./reader { Reader }
 import ./report { node_list }
+import ./storage
 import ./writer { Writer }
 
 pub fn name(client: Client) -> Text {
@@ -45,5 +46,36 @@ fn reader_status(reader: Reader) -> Text? {
       "restored {restored}, and proposes length {search.entry()}"
     }
     :searching(search) => "searches from entry {search.replication.start}"
+  }
+}
+
+pub fn describe(packet: Packet) -> Text {
+  client = name(packet.client())
+  match packet {
+    :request(_, :node(node, request)) => "{client} -> node {node}: {node_request(request)}"
+    :request(_, :store(:fetch)) => "{client} -> store: fetch"
+    :request(_, :store(:replace(record))) => "{client} -> store: save {record_change(record)}"
+    :reply(_, :node(node, reply)) => "node {node} -> {client}: {node_reply(reply)}"
+    :reply(_, :store(record)) => "store -> {client}: {record_change(record)}"
+  }
+}
+
+fn node_request(request: storage.Request) -> Text {
+  match request {
+    :append(entry, _, acknowledged) => "append {entry}, with {acknowledged} acknowledged"
+    :fence => "fence"
+    :read(entry) => "read {entry}"
+    :restore(entry, _) => "restore {entry}"
+  }
+}
+
+fn node_reply(reply: storage.Reply) -> Text {
+  match reply {
+    :appended(entry) => "appended {entry}"
+    :refused => "refused"
+    :fenced(acknowledged) => "fenced, with {acknowledged} acknowledged"
+    :found(entry, _) => "found {entry}"
+    :absent(entry) => "absent {entry}"
+    :restored(entry) => "restored {entry}"
   }
 }

@@ -2,6 +2,7 @@
 import ./cluster { Cluster }
 import ./layout { EntryId, NodeId }
 import ./metadata { Record }
+import ./storage { Node }
 
 pub fn summary(cluster: Cluster) -> Text {
   record = cluster.store.record
@@ -51,4 +52,30 @@ fn entry_range(first: EntryId, end: EntryId?) -> Text {
 pub fn node_list(nodes: [NodeId]) -> Text {
   numbers = nodes.map(node => "{node}").join(" ")
   if nodes.size == 1 { "node {numbers}" } else { "nodes {numbers}" }
+}
+
+// A row for each entry that was written, and a column for each node.
+pub fn copy_map(cluster: Cluster) -> Text {
+  width = "{cluster.nodes.size - 1}".size + 1
+  var text = "Copies on each node (w from the writer, r restored by a reader):\n  entry "
+  for node in 0..cluster.nodes.size { text.add("{node}".pad_start(width)) }
+  for entry in 0..cluster.writer.entries.size {
+    text.add("\n" + "{entry} ".pad_start(8))
+    for node in cluster.nodes { text.add(mark(node, entry).pad_start(width)) }
+    if cluster.store.record.seal() is some(seal) and entry >= seal.length {
+      text.add("  past the end")
+    } else if entry >= cluster.writer.acknowledged() {
+      text.add("  not acknowledged")
+    }
+  }
+
+  text + "\n"
+}
+
+fn mark(node: Node, entry: EntryId) -> Str {
+  stored = node.entries.get(entry) else return "."
+  match stored.source {
+    :writer => "w"
+    :reader => "r"
+  }
 }

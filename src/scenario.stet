@@ -23,6 +23,8 @@ pub data Scenario {
   outage: Span = 1s,            // how long a node stays down
   loss: Percent = 5,            // percent of packets that are lost
   patience: Span = 1m,          // simulated time without progress that ends the run
+  trace: Bool = false,          // print each packet as it arrives or is lost
+  map: Bool = false,            // print which nodes hold each entry
 }
   where acks <= copies, "--acks can't be more than --copies",
     copies <= group, "--copies can't be more than --group",

@@ -202,7 +202,13 @@ fn Simulation.transmit(edit self, id: PacketId) {
 }
 
 fn Simulation.arrive(edit self, id: PacketId) {
-  if @is_lost(id) { return @cluster.discard(id) }
+  is_lost = @is_lost(id)
+  if @scenario.trace {
+    fate = if is_lost { " (lost)" } else { "" }
+    @tell("  {narration.describe(@cluster.network.packets[id])}{fate}")
+  }
+
+  if is_lost { return @cluster.discard(id) }
 
   @deliver(id)
   if @chance(repeat_percent) { @transmit(id) } else { @cluster.discard(id) }
