@@ -9,6 +9,9 @@ pub type Fencing {
   // The writer has acknowledged every entry before this one.
   pub readonly start: EntryId,
   fenced: Set<NodeId>,
+
+  // A group has one stripe for each of its nodes, and this many are known to be blocked.
+  blocked_stripes: Size = 0,
 }
 
 // The writer starts a segment at its first unacknowledged entry, so only the last group matters.
@@ -25,16 +28,15 @@ pub fn Fencing.requests(self) -> List<Request> {
 pub fn Fencing.on_fenced(edit self, node: NodeId, acknowledged: Size) {
   @fenced.add(node)
   @start = max(@start, acknowledged)
+  while not @is_complete() and @is_blocked(@blocked_stripes) { @blocked_stripes += 1 }
 }
 
-// True once no stripe of the group has enough unfenced nodes left to acknowledge an entry.
-pub fn Fencing.is_complete(self) -> Bool {
-  layout = @record.layout
-  first = layout.current().first
-  for entry in first..first + layout.quorums.group_size {
-    unfenced = layout.stripe(entry).count(node => not @fenced.has(node))
-    if unfenced >= layout.quorums.acks { return false }
-  }
+// True once the writer can't get a new entry acknowledged anywhere in the group.
+pub fn Fencing.is_complete(self) -> Bool { @blocked_stripes == @record.layout.quorums.group_size }
 
-  true
+// The stripe has too few unfenced nodes left to acknowledge an entry.
+fn Fencing.is_blocked(self, stripe: Size) -> Bool {
+  layout = @record.layout
+  nodes = layout.stripe(layout.current().first + stripe)
+  nodes.count(node => not @fenced.has(node)) < layout.quorums.acks
 }

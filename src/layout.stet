@@ -47,7 +47,10 @@ pub fn Layout.stripe(self, entry: EntryId) -> List<NodeId> {
 
   group = @segment_of(entry).group
   start = entry % group.size
-  copy (group + group)[start..start + @quorums.copies]
+  List.filled_by(@quorums.copies, offset => {
+    place = start + offset
+    group[if place < group.size { place } else { place - group.size }]
+  })
 }
 
 // `stripe`, for claims.

@@ -5,7 +5,6 @@ import ./network { Client, Packet }
 import ./reader { Reader }
 import ./report { node_list }
 import ./storage
-import ./writer { Writer }
 
 pub fn name(client: Client) -> Text {
   if client is :reader(id) { "reader {id}" } else { "writer" }
@@ -23,29 +22,41 @@ pub fn record_change(record: Record) -> Text {
 }
 
 // The latest thing of note that a client has done. The story tells it whenever it changes.
-pub fn status(cluster: Cluster, client: Client) -> Text? {
-  if client is :reader(id) {
-    reader_status(cluster.readers[id])
-  } else {
-    writer_status(cluster.writer)
-  }
+pub type Status =
+  | fenced_out(acknowledged: Size)
+  | fencing
+  | searching(start: Size)
+  | proposing(start: Size, length: Size)
+  | accepted(length: Size)
+
+pub fn status(cluster: Cluster, client: Client) -> Status? {
+  if client is :reader(id) { return reader_status(cluster.readers[id]) }
+  if cluster.writer.is_fenced { :fenced_out(cluster.writer.acknowledged()) } else { none }
 }
 
-fn writer_status(writer: Writer) -> Text? {
-  if writer.is_fenced { "is fenced out, with {writer.acknowledged()} acknowledged" } else { none }
-}
-
-fn reader_status(reader: Reader) -> Text? {
-  if reader.seal is some(seal) { return "accepts length {seal.length}" }
+fn reader_status(reader: Reader) -> Status? {
+  if reader.seal is some(seal) { return :accepted(seal.length) }
 
   match reader.phase {
     :opening => none
-    :fencing(fencing) => "fences {node_list(fencing.record.layout.current().group)}"
+    :fencing(_) => :fencing
     :searching(search) if search.step == :finished => {
-      restored = (search.entry() - search.replication.start).with_noun("entry", "entries")
-      "restored {restored}, and proposes length {search.entry()}"
+      :proposing(search.replication.start, search.entry())
     }
-    :searching(search) => "searches from entry {search.replication.start}"
+    :searching(search) => :searching(search.replication.start)
+  }
+}
+
+pub fn Status.words(self) -> Text {
+  match self {
+    :fenced_out(acknowledged) => "is fenced out, with {acknowledged} acknowledged"
+    :fencing => "fences the last group"
+    :searching(start) => "searches from entry {start}"
+    :proposing(start, length) => {
+      restored = (length - start).with_noun("entry", "entries")
+      "restored {restored}, and proposes length {length}"
+    }
+    :accepted(length) => "accepts length {length}"
   }
 }
 

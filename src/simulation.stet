@@ -228,7 +228,7 @@ fn Simulation.deliver(edit self, id: PacketId) {
   }
 
   if narration.status(@cluster, client) is some(status) and status != old_status {
-    @tell("{narration.name(client)} {status}")
+    @tell("{narration.name(client)} {status.words()}")
   }
 }
 

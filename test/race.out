@@ -3,9 +3,9 @@
    295 ms  writer crashes
    295 ms  the writer seems dead
    318 ms  reader 0 saves version 2: recovering
-   325 ms  reader 0 fences nodes 0 1 4 3
-   331 ms  reader 2 fences nodes 0 1 4 3
-   335 ms  reader 1 fences nodes 0 1 4 3
+   325 ms  reader 0 fences the last group
+   331 ms  reader 2 fences the last group
+   335 ms  reader 1 fences the last group
    338 ms  reader 0 searches from entry 57
    344 ms  reader 1 searches from entry 57
    345 ms  reader 2 searches from entry 56

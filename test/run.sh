@@ -38,6 +38,9 @@ cmp first out
 expect_exit 0 --entries 100000 --nodes 100 --readers 20
 expect_sound_seal
 
+expect_exit 0 --nodes 10000 --group 10000
+expect_sound_seal
+
 expect_exit 1 --loss 100
 expect_exit 2 --acks 4
 expect_exit 0 --help
