@@ -1,11 +1,14 @@
 // Connects the nodes, the store, the writer and the readers. Each method is one thing that can
 // happen, and the caller chooses their order. A crash needs no method, since it only means that
 // nothing is delivered to someone.
-import ./layout { Quorums }
+part proofs/cluster
+
+import ./layout { EntryId, NodeId, Quorums }
 import ./messages { Reply, Request }
-import ./metadata { Store }
-import ./network { Client, Network, PacketId }
+import ./metadata { Record, Store }
+import ./network { Client, Network, Packet, PacketId }
 import ./reader { Reader }
+import ./search { Search }
 import ./storage { Node }
 import ./writer { Writer }
 
@@ -15,7 +18,12 @@ pub type Cluster {
   pub readonly writer: Writer,
   pub readonly readers: List<Reader>,
   pub readonly network: Network,
+
+  // The record as the writer left it, before any reader changed it.
+  last_open: ProofOnly<Record>,
 }
+  claim @world().is_sound()
+  claim every _, packet in @network.packets { @world().allows(packet) }
 
 pub fn Cluster.new(quorums: Quorums, node_count: Size, reader_count: Size) -> Cluster {
   require quorums.group_size <= node_count
@@ -23,7 +31,14 @@ pub fn Cluster.new(quorums: Quorums, node_count: Size, reader_count: Size) -> Cl
   store = Store(quorums)
   writer = Writer(store.record, node_count)
   readers = List.filled_by(reader_count, id => Reader(id, node_count))
-  Cluster { nodes: List.filled(node_count, Node()), store, writer, readers, network: Network() }
+  Cluster {
+    nodes: List.filled(node_count, Node()),
+    store,
+    writer,
+    readers,
+    network: Network(),
+    last_open: proof_only(store.record),
+  }
 }
 
 // The application gives the writer an entry.
@@ -51,15 +66,20 @@ pub fn Cluster.deliver(edit self, id: PacketId) {
 pub fn Cluster.discard(edit self, id: PacketId) { @network.discard(id) }
 
 fn Cluster.serve(edit self, client: Client, request: Request) {
+  proved require @world().allows_request(request)
+
   reply: Reply = match request {
     :node(node, asked) => :node(node, @nodes[node].handle(asked))
     :store(asked) => :store(@store.handle(asked))
   }
 
+  if @store.record.state == :open { @last_open = proof_only(@store.record) }
   @network.send(:reply(client, reply))
 }
 
 fn Cluster.answer(edit self, client: Client, reply: Reply) {
+  proved require @world().allows_reply(reply)
+
   requests = match client {
     :writer => @writer.on_reply(reply)
     :reader(id) => @readers[id].on_reply(reply)

@@ -21,11 +21,15 @@ pub fn Fencing.new(record: Record) -> Fencing {
 
 // Asks each node that hasn't answered yet.
 pub fn Fencing.requests(self) -> List<Request> {
+  claim every request in result { request is :node(_, :fence) }
+
   group = @record.layout.current().group
   group.filter(node => not @fenced.has(node)).map(node => Request.node(node, :fence))
 }
 
 pub fn Fencing.on_fenced(edit self, node: NodeId, acknowledged: Size) {
+  claim @record == old @record and @start == max(old @start, acknowledged)
+
   @fenced.add(node)
   @start = max(@start, acknowledged)
   while not @is_complete() and @is_blocked(@blocked_stripes) { @blocked_stripes += 1 }

@@ -23,11 +23,18 @@ pub type Network {
 pub fn Network.new() -> Network { Network {} }
 
 pub fn Network.send(edit self, take packet: Packet) {
+  claim every id, now in @packets { now == old packet or (old @packets).get(id) == now }
+
   @packets[@sent] = packet
   @sent += 1
 }
 
 pub fn Network.send_requests(edit self, from: Client, take requests: List<Request>) {
+  claim every id, packet in @packets {
+    (old @packets).get(id) == packet
+      or packet is :request(_, request) and (old requests).has(request)
+  }
+
   for request in take requests { @send(:request(from, request)) }
 }
 

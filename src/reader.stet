@@ -29,11 +29,30 @@ pub fn Reader.proposal(self) -> Record? {
   search.record.next(:sealed(seal), search.replication.layout)
 }
 
+// `proposal`, for claims.
+pub spec fn Reader.proposes(self, record: Record) -> Bool {
+  @phase is :searching(search)
+    and search.step == :finished
+    and record.version == search.record.version + 1
+    and record.state == :sealed(Seal { length: search.entry(), reader: @id })
+    and record.layout == search.replication.layout
+}
+
+pub spec fn Reader.may_send(self, request: Request) -> Bool {
+  match request {
+    :node(_, :fence) | :store(:fetch) => true
+    :node(_, _) => @phase is :searching(search) and search.may_send(request)
+    :store(:replace(record)) => @proposes(record)
+  }
+}
+
 // Returns the requests to send. The first timeout starts the recovery, and later ones repeat
 // whatever is unanswered.
 pub fn Reader.on_timeout(edit self) -> List<Request> {
   // A timeout never decides where the log ends.
-  claim @proposal() == (old self).proposal() and @seal == old @seal
+  claim every record: Record { @proposes(record) == (old self).proposes(record) }
+  claim @seal == old @seal
+  claim every request in result { @may_send(request) }
 
   if @seal is not none { return [] }
   if edit @phase is :searching(search) { search.on_timeout() }
@@ -86,6 +105,8 @@ fn Reader.on_answer(edit self, node: NodeId, answer: storage.Reply) -> Bool {
 }
 
 fn Reader.requests(self) -> List<Request> {
+  claim every request in result { @may_send(request) }
+
   if @proposal() is some(proposal) { return [:store(:replace(proposal))] }
 
   match @phase {

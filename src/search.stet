@@ -41,8 +41,19 @@ pub fn Search.new(take record: Record, start: EntryId, node_count: Size) -> Sear
 // The entry that's being searched for. Once the search has finished, it's the log's length.
 pub fn Search.entry(self) -> EntryId { @replication.end }
 
+// It restores only the payload that it found.
+pub spec fn Search.may_send(self, request: Request) -> Bool {
+  match request {
+    :node(_, :read(_)) => true
+    :node(_, :restore(entry, payload)) => entry == @entry() and @step == :restoring(payload)
+    else => false
+  }
+}
+
 // Asks each node whose answer the current step still awaits.
 pub fn Search.requests(self) -> List<Request> {
+  claim every request in result { @may_send(request) }
+
   entry = @entry()
   match @step {
     :reading => {
@@ -58,6 +69,25 @@ pub fn Search.requests(self) -> List<Request> {
 
 // Returns true if the search has moved on to another step.
 pub fn Search.on_reply(edit self, node: NodeId, reply: storage.Reply) -> Bool {
+  claim @record == old @record and @replication.start == old @replication.start
+  claim @replication.layout == old @replication.layout
+  claim if old @step == :finished { @step == :finished and @entry() == (old self).entry() }
+
+  // It believes only what a node has told it.
+  claim every other in @denials {
+    ((old @denials).has(other) and @entry() == (old self).entry())
+      or (other == node and reply == :absent(@entry()))
+  }
+
+  claim every receipt in @replication.receipts {
+    (old @replication).receipts.has(receipt)
+      or (receipt.node == node and reply == :restored(receipt.entry))
+  }
+
+  claim if @step is :restoring(payload) {
+    (@step == old @step and @entry() == (old self).entry()) or reply == :found(@entry(), payload)
+  }
+
   @spares.on_answer(node)
   match reply {
     :found(entry, payload) if entry == @entry() and @step == :reading => {
@@ -100,6 +130,9 @@ pub fn Search.on_timeout(edit self) {
   // A timeout never counts as proof that an entry is absent.
   claim @step == old @step and @entry() == (old self).entry()
   claim identical(@denials, old @denials)
+    and identical(@replication.receipts, old @replication.receipts)
+  claim @record == old @record and @replication.start == old @replication.start
+  claim if @step == :finished { identical(self, old self) }
 
   if @step is :restoring(_) and @spares.on_timeout(@replication.awaited(@entry())) is some(swap) {
     // allow(slow-guard): it looks at one group, once for each swap.

@@ -10,6 +10,13 @@ pub type Request =
   | read(entry: EntryId)
   | restore(entry: EntryId, payload: Text)
 
+pub spec fn Request.carries(self, entry: EntryId, payload: Text) -> Bool {
+  match self {
+    :append(sent, text, _) | :restore(sent, text) => sent == entry and text == payload
+    :fence | :read(_) => false
+  }
+}
+
 pub type Reply =
   | appended(entry: EntryId)
   | refused
@@ -68,6 +75,14 @@ pub fn Node.handle(edit self, request: Request) -> Reply {
       result == :appended(entry)
     }
   }
+
+  // It stores only what it's sent.
+  claim every entry, stored in @entries {
+    (old @entries).get(entry) == stored or request.carries(entry, stored.payload)
+  }
+
+  claim @acknowledged == old @acknowledged
+    or request is :append(_, _, count) and @acknowledged == count
 
   match request {
     :append(entry, payload, acknowledged) => {

@@ -41,14 +41,48 @@ pub fn Writer.new(record: Record, node_count: Size) -> Writer {
 // The writer has told its application that the entries before this one are safe.
 pub fn Writer.acknowledged(self) -> Size { @replication.end }
 
+pub spec fn Writer.wrote(self, entry: EntryId, payload: Text) -> Bool {
+  entry < @entries.size and @entries[entry] == payload
+}
+
+pub spec fn Writer.proposes(self, record: Record) -> Bool {
+  @is_swapping
+    and record.version == @record.version + 1
+    and record.state == :open
+    and record.layout == @replication.layout
+}
+
+// The writer sends only its own entries, a count that it has reached, and its pending swap.
+pub spec fn Writer.may_send(self, request: Request) -> Bool {
+  match request {
+    :node(_, :append(entry, payload, count)) => @wrote(entry, payload) and count <= @acknowledged()
+    :store(:replace(record)) => @proposes(record)
+    else => false
+  }
+}
+
 pub fn Writer.append(edit self, take payload: Text) -> List<Request> {
   claim @entries == old @entries + [old payload]
+  claim identical(self, Writer { ..old self, entries: @entries })
+  claim every request in result { @may_send(request) }
 
   @entries.push(payload)
   if @is_fenced or @is_swapping { [] } else { @appends_from(@entries.size - 1) }
 }
 
 pub fn Writer.on_reply(edit self, reply: Reply) -> List<Request> {
+  claim @entries == old @entries and @replication.layout == old @replication.layout
+  claim @acknowledged() >= (old self).acknowledged()
+  claim every receipt in @replication.receipts {
+    (old @replication).receipts.has(receipt)
+      or reply == :node(receipt.node, :appended(receipt.entry))
+  }
+
+  // Only the store can end a swap.
+  claim (@record == old @record and @is_swapping == old @is_swapping)
+    or (reply == :store(@record) and (old self).proposes(@record) and not @is_swapping)
+  claim every request in result { @may_send(request) }
+
   if @is_fenced { return [] }
 
   match reply {
@@ -76,6 +110,10 @@ pub fn Writer.on_reply(edit self, reply: Reply) -> List<Request> {
 pub fn Writer.on_timeout(edit self) -> List<Request> {
   // Silence acknowledges nothing.
   claim @acknowledged() == (old self).acknowledged()
+  claim identical(@replication.receipts, old @replication.receipts)
+  claim @entries == old @entries and @record == old @record
+  claim if old @is_swapping { identical(self, old self) }
+  claim every request in result { @may_send(request) }
 
   if @is_fenced { return [] }
   if not @is_swapping {
@@ -93,6 +131,10 @@ pub fn Writer.on_timeout(edit self) -> List<Request> {
 pub fn Writer.proposal(self) -> Record { @record.next(:open, @replication.layout) }
 
 fn Writer.acknowledge(edit self) {
+  claim identical(self, Writer { ..old self, replication: @replication })
+  claim @replication.layout == old @replication.layout and @replication.end >= old @replication.end
+  claim identical(@replication.receipts, old @replication.receipts)
+
   if @is_swapping { return }
   while @replication.end < @entries.size and @replication.confirm_next() {}
 }
@@ -104,6 +146,8 @@ fn Writer.awaited(self) -> List<NodeId> {
 }
 
 fn Writer.appends_from(self, first: EntryId) -> List<Request> {
+  claim every request in result { @may_send(request) }
+
   var requests = List<Request>()
   for entry in first..@entries.size {
     for node in @replication.awaited(entry) {

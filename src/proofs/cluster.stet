@@ -1,0 +1,132 @@
+// Why the log's rules hold: whatever anyone believes, or has put in a packet, is borne out by the
+// disks and the store, and no event can make it false again.
+part of cluster
+
+// A cluster without its network.
+spec data World {
+  nodes: List<Node>,
+  record: Record,
+  last_open: Record,
+  writer: Writer,
+  readers: List<Reader>,
+}
+
+spec fn Cluster.world(self) -> World {
+  World {
+    nodes: @nodes,
+    record: @store.record,
+    last_open: @last_open,
+    writer: @writer,
+    readers: @readers,
+  }
+}
+
+spec fn World.is_sound(self) -> Bool {
+  @has_sound_record()
+    and @has_sound_writer()
+    and (every node in @nodes { @has_sound_node(node) })
+    and every id, reader in @readers { reader.id == id and @has_sound_reader(reader) }
+}
+
+// The record goes through open versions, then one that's recovering, then one that's sealed.
+spec fn World.has_sound_record(self) -> Bool {
+  @last_open.state == :open and match @record.state {
+    :open => @record == @last_open
+    :recovering => @follows_last_open(@record)
+    :sealed(_) => @record.version == @last_open.version + 2 and @is_proposed_seal(@record)
+  }
+}
+
+spec fn World.follows_last_open(self, record: Record) -> Bool {
+  record.version == @last_open.version + 1 and record.layout == @last_open.layout
+}
+
+spec fn World.is_proposed_seal(self, record: Record) -> Bool {
+  record.state is :sealed(seal)
+    and seal.reader < @readers.size
+    and @readers[seal.reader].proposes(record)
+}
+
+spec fn World.has_sound_writer(self) -> Bool {
+  (@writer.record == @last_open or @writer.proposes(@last_open))
+    and every receipt in @writer.replication.receipts {
+      @bears_out(receipt.node, :appended(receipt.entry))
+    }
+}
+
+spec fn World.has_sound_node(self, node: Node) -> Bool {
+  node.acknowledged <= @writer.acknowledged()
+    and every entry, stored in node.entries { @writer.wrote(entry, stored.payload) }
+}
+
+spec fn World.has_sound_reader(self, reader: Reader) -> Bool {
+  has_true_seal = if reader.seal is some(seal) { @record.state == :sealed(seal) } else { true }
+  has_true_seal and match reader.phase {
+    :opening => true
+    :fencing(fencing) => @may_recover(fencing.record, fencing.start)
+    :searching(search) => @has_sound_search(search)
+  }
+}
+
+spec fn World.may_recover(self, record: Record, start: EntryId) -> Bool {
+  record.state == :recovering and @has_held(record) and start <= @writer.acknowledged()
+}
+
+spec fn World.has_sound_search(self, search: Search) -> Bool {
+  @may_recover(search.record, search.replication.start)
+    and (if search.step is :restoring(payload) {
+      @writer.wrote(search.entry(), payload)
+    } else {
+      true
+    })
+    and (every node in search.denials { @bears_out(node, :absent(search.entry())) })
+    and every receipt in search.replication.receipts {
+      @bears_out(receipt.node, :restored(receipt.entry))
+    }
+}
+
+spec fn World.bears_out(self, node: NodeId, reply: storage.Reply) -> Bool {
+  node < @nodes.size and @nodes[node].bears_out(reply)
+}
+
+// The record could be one of the store's versions so far.
+spec fn World.has_held(self, record: Record) -> Bool {
+  match record.state {
+    :open => record.version < @last_open.version or record == @last_open
+    :recovering => @record.state != :open and @follows_last_open(record)
+    :sealed(_) => record == @record
+  }
+}
+
+// The proposal is too old for the store to take, or else it's a fair next version.
+spec fn World.may_propose(self, record: Record) -> Bool {
+  match record.state {
+    :open => record.version <= @writer.record.version or @writer.proposes(record)
+    :recovering => record.version <= @last_open.version or @follows_last_open(record)
+    :sealed(_) => @is_proposed_seal(record)
+  }
+}
+
+spec fn World.allows_request(self, request: Request) -> Bool {
+  match request {
+    :node(_, :append(entry, payload, acknowledged)) =>
+      @writer.wrote(entry, payload) and acknowledged <= @writer.acknowledged()
+    :node(_, :restore(entry, payload)) => @writer.wrote(entry, payload)
+    :store(:replace(record)) => @may_propose(record)
+    :node(_, :fence | :read(_)) | :store(:fetch) => true
+  }
+}
+
+spec fn World.allows_reply(self, reply: Reply) -> Bool {
+  match reply {
+    :node(node, answer) => @bears_out(node, answer)
+    :store(record) => @has_held(record)
+  }
+}
+
+spec fn World.allows(self, packet: Packet) -> Bool {
+  match packet {
+    :request(_, request) => @allows_request(request)
+    :reply(_, reply) => @allows_reply(reply)
+  }
+}
