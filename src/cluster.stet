@@ -1,13 +1,14 @@
 // Connects the nodes, the store, the writer and the readers. Each method is one thing that can
 // happen, and the caller chooses their order. A crash needs no method, since it only means that
 // nothing is delivered to someone.
-part proofs/cluster
+part guarantees, proofs/cluster
 
-import ./layout { EntryId, NodeId, Quorums }
+import ./layout { EntryId, Layout, NodeId, Quorums, are_distinct }
 import ./messages { Reply, Request }
-import ./metadata { Record, Store }
+import ./metadata { Record, Seal, Store }
 import ./network { Client, Network, Packet, PacketId }
 import ./reader { Reader }
+import ./replication { Receipt, has_quorum }
 import ./search { Search }
 import ./storage { Node }
 import ./writer { Writer }
@@ -25,8 +26,17 @@ pub type Cluster {
   claim @world().is_sound()
   claim every _, packet in @network.packets { @world().allows(packet) }
 
+  // A sealed record never changes, and nor do the quorums, an entry or an acknowledgment.
+  claim every method {
+    ((old @store).record.state is not :sealed(_) or @store.record == old @store.record)
+      and @store.record.layout.quorums == old @store.record.layout.quorums
+      and (old @writer.entries).is_prefix_of(@writer.entries)
+      and @writer.acknowledged() >= (old @writer).acknowledged()
+  }
+
 pub fn Cluster.new(quorums: Quorums, node_count: Size, reader_count: Size) -> Cluster {
   require quorums.group_size <= node_count
+  claim result.store.record.layout.quorums == quorums
 
   store = Store(quorums)
   writer = Writer(store.record, node_count)

@@ -14,6 +14,7 @@ pub data Segment { first: EntryId, group: List<NodeId> }
 
 pub type Layout { pub readonly quorums: Quorums, pub readonly segments: List<Segment> }
   claim @segments.size > 0 and @segments[0].first == 0
+  claim every at in 1..@segments.size { @segments[at - 1].first < @segments[at].first }
   claim every segment in @segments {
     segment.group.size == @quorums.group_size and are_distinct(segment.group)
   }

@@ -130,3 +130,65 @@ spec fn World.allows(self, packet: Packet) -> Bool {
     :reply(_, reply) => @allows_reply(reply)
   }
 }
+
+proof fn count_grows(nodes: [NodeId], fewer: fn(NodeId) -> Bool, more: fn(NodeId) -> Bool) {
+  require every node in nodes { not fewer(node) or more(node) }
+  claim nodes.count(fewer) <= nodes.count(more)
+}
+
+// A quorum of the nodes that the last open record names took each acknowledged entry from the
+// writer.
+proof fn was_appended(cluster: Cluster, entry: EntryId) {
+  require entry < cluster.writer.acknowledged()
+
+  spec layout = cluster.last_open.layout
+  claim layout.nodes_for(entry).count(node => cluster.world().bears_out(node, :appended(entry)))
+    >= layout.quorums.acks
+
+  spec replication = cluster.writer.replication
+  prove replication.layout.quorums == layout.quorums
+  prove replication.layout.nodes_for(entry) == layout.nodes_for(entry)
+  prove has_quorum(replication.layout, replication.receipts, entry)
+  count_grows(
+    layout.nodes_for(entry),
+    node => replication.receipts.has(Receipt { node, entry }),
+    node => cluster.world().bears_out(node, :appended(entry)),
+  )
+}
+
+// The search whose result the store took.
+spec fn Cluster.winning_search(self) -> Search? {
+  if @store.record.state is :sealed(seal)
+      and seal.reader < @readers.size
+      and @readers[seal.reader].phase is :searching(search) {
+    search
+  } else {
+    none
+  }
+}
+
+proof fn seal_is_from_search(cluster: Cluster) {
+  claim if cluster.store.record.state is :sealed(seal) {
+    cluster.winning_search() is some(search)
+      and search.step == :finished
+      and search.entry() == seal.length
+      and search.record.layout == cluster.last_open.layout
+      and search.replication.layout == cluster.store.record.layout
+      and cluster.world().has_sound_search(search)
+  }
+}
+
+// The store's record still names those nodes, unless the winning reader restored the entry.
+proof fn appended_is_safe(cluster: Cluster, entry: EntryId) {
+  require entry < cluster.writer.acknowledged()
+  require cluster.store.record.layout.agrees_before(cluster.last_open.layout, entry + 1)
+  claim cluster.is_safe(entry)
+
+  was_appended(cluster, entry)
+  prove cluster.store.record.layout.nodes_for(entry) == cluster.last_open.layout.nodes_for(entry)
+  count_grows(
+    cluster.last_open.layout.nodes_for(entry),
+    node => cluster.world().bears_out(node, :appended(entry)),
+    node => cluster.holds(node, entry),
+  )
+}
