@@ -148,7 +148,6 @@ proof fn was_appended(cluster: Cluster, entry: EntryId) {
   spec replication = cluster.writer.replication
   prove replication.layout.quorums == layout.quorums
   prove replication.layout.nodes_for(entry) == layout.nodes_for(entry)
-  prove has_quorum(replication.layout, replication.receipts, entry)
   count_grows(
     layout.nodes_for(entry),
     node => replication.receipts.has(Receipt { node, entry }),
@@ -185,7 +184,6 @@ proof fn appended_is_safe(cluster: Cluster, entry: EntryId) {
   claim cluster.is_safe(entry)
 
   was_appended(cluster, entry)
-  prove cluster.store.record.layout.nodes_for(entry) == cluster.last_open.layout.nodes_for(entry)
   count_grows(
     cluster.last_open.layout.nodes_for(entry),
     node => cluster.world().bears_out(node, :appended(entry)),
