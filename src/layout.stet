@@ -14,7 +14,9 @@ pub data Segment { first: EntryId, group: List<NodeId> }
 
 pub type Layout { pub readonly quorums: Quorums, pub readonly segments: List<Segment> }
   claim @segments.size > 0 and @segments[0].first == 0
-  claim every at in 1..@segments.size { @segments[at - 1].first < @segments[at].first }
+  claim every j in 0..@segments.size {
+    every i in 0..j { @segments[i].first < @segments[j].first }
+  }
   claim every segment in @segments {
     segment.group.size == @quorums.group_size and are_distinct(segment.group)
   }
@@ -37,7 +39,8 @@ pub fn Layout.new(quorums: Quorums) -> Layout {
 pub fn Layout.current(self) -> read Segment { @segments[@segments.size - 1] }
 
 pub fn Layout.segment_of(self, entry: EntryId) -> read Segment {
-  claim @segments.has(result)
+  claim @segments.has(result) and result.first <= entry
+  claim every other in @segments { other.first <= result.first or other.first > entry }
 
   @segments.last_where(segment => segment.first <= entry) else panic("a segment starts at 0")
 }
