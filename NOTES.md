@@ -19,3 +19,19 @@
 4. All readers agree on the last entry, however many recover at once, and a sealed record never
    changes.
 5. A node that has answered a reader never takes another write from the writer.
+
+## Other rules that a user would notice
+- An entry that was never acknowledged may end up in the sealed log or not. Copies past the end stay
+  on their nodes, and are no part of the log.
+- The writer never seals its own log, and stops for good at the first sign of a reader.
+- The writer takes an entry every 5 ms, with at most 8 unacknowledged.
+- Readers start when the writer crashes or stalls, or has acknowledged nothing for a second. So under
+  heavy faults, a run can write fewer entries than `--entries`.
+- Clients repeat unanswered requests every 25 ms. A node is swapped out at its third timeout with no
+  answer in between, and goes to the back of the spares. With no spare, the client keeps asking.
+- A reader may swap nodes to restore an entry. Only the winning reader's swaps reach the record.
+- A range in the placement can have no entries, if the log ends where a swap began.
+- Whatever `--loss` is, 3% of packets are slow and 2% arrive again. About half of the requests that a
+  client has on their way when it crashes are lost.
+- `--failures` is an upper bound: none happens after the run is over, or while the whole group is down.
+- A crashed reader doesn't come back, so at least one reader has to be left.

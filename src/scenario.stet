@@ -18,7 +18,7 @@ pub data Scenario {
   entries: u32 = 60,            // entries that the writer sends before it stops
   readers: Count = 3,           // readers that recover at once
   writer: WriterFate = :crash,  // how it stops. After a stall, it writes on until it's fenced
-  reader_crashes: u32 = 0,      // readers that crash while they recover
+  reader_crashes: u32 = 0,      // readers that crash, unless they finish first
   failures: u32 = 2,            // times that a running node of the current group goes down
   outage: Span = 1s,            // how long a node stays down
   loss: Percent = 5,            // percent of packets that are lost
