@@ -49,7 +49,8 @@ In this run, two readers find different ends, and all three accept the one that 
     tmp/sealog --seed 2 --failures 4 --outage 1h  # too few nodes answer, so nobody seals
 
 It exits with 0 if the log was sealed, 1 if it wasn't, and 2 if an option is wrong. Everything is in
-memory, and a million entries take about 3 seconds and 400 MB.
+memory, and a million entries take about 3 seconds and 400 MB. The counts have no cap but
+32 bits, so a huge `--nodes`, `--readers` or `--entries` can use up the machine's memory.
 
 ## How it works
 
@@ -82,8 +83,8 @@ keep what they've stored, and that packets aren't altered.
 
 ## What's only tested
 
-- That the log does get sealed when enough nodes answer, and that nothing panics. Thousands of random
-  runs check this, beside an independent audit of the disks after every event.
+- That the log does get sealed when enough nodes answer, and that nothing panics. Random runs
+  check this, beside an independent audit of the disks after every event.
 - That fencing waits for every stripe, and when a silent node is swapped out. The rules above don't
   depend on either.
 - The simulated faults, the options, and all that's printed.
