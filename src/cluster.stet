@@ -33,6 +33,7 @@ pub type Cluster {
       and (old @writer.entries).is_prefix_of(@writer.entries)
       and @writer.acknowledged() >= (old @writer).acknowledged()
   }
+  claim every method { keeps_every_copy(old @nodes, @nodes) }
 
 pub fn Cluster.new(quorums: Quorums, node_count: Size, reader_count: Size) -> Cluster {
   require quorums.group_size <= node_count
@@ -53,6 +54,8 @@ pub fn Cluster.new(quorums: Quorums, node_count: Size, reader_count: Size) -> Cl
 
 // The application gives the writer an entry.
 pub fn Cluster.append(edit self, take payload: Text) {
+  claim @writer.entries == old @writer.entries + [old payload]
+
   @network.send_requests(:writer, @writer.append(payload))
 }
 

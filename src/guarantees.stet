@@ -95,3 +95,10 @@ pub proof fn readers_agree(cluster: Cluster) {
     if reader.seal is some(seal) { cluster.store.record.state == :sealed(seal) }
   }
 }
+
+// No node is dropped, and no stored copy is lost or changed. Every method of Cluster claims this.
+spec fn keeps_every_copy(before: [Node], after: [Node]) -> Bool {
+  after.size == before.size and every id, node in before {
+    every entry, stored in node.entries { after[id].entries.get(entry) == stored }
+  }
+}

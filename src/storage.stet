@@ -76,7 +76,8 @@ pub fn Node.handle(edit self, request: Request) -> Reply {
     }
   }
 
-  // It stores only what it's sent.
+  // It keeps what it has, and stores only what it's sent.
+  claim every entry, stored in old @entries { @entries.get(entry) == stored }
   claim every entry, stored in @entries {
     (old @entries).get(entry) == stored or request.carries(entry, stored.payload)
   }
