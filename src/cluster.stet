@@ -34,6 +34,7 @@ pub type Cluster {
       and @writer.acknowledged() >= (old @writer).acknowledged()
   }
   claim every method { keeps_every_copy(old @nodes, @nodes) }
+  claim every method { keeps_the_writer_out(old @nodes, @nodes) }
 
 pub fn Cluster.new(quorums: Quorums, node_count: Size, reader_count: Size) -> Cluster {
   require quorums.group_size <= node_count
@@ -70,6 +71,13 @@ pub fn Cluster.time_out(edit self, client: Client) {
 
 // The packet stays in the network, so it can arrive again until it's discarded.
 pub fn Cluster.deliver(edit self, id: PacketId) {
+  // Whatever the writer sends to a fenced node changes no disk, and is refused.
+  claim if (old @network.packets).get(id) is some(:request(:writer, :node(node, _)))
+      and (old @nodes)[node].is_fenced {
+    identical(@nodes, old @nodes)
+      and @network.packets.get(old @network.sent) == :reply(:writer, :node(node, :refused))
+  }
+
   match copy @network.packets[id] {
     :request(client, request) => @serve(client, request)
     :reply(client, reply) => @answer(client, reply)
@@ -79,7 +87,7 @@ pub fn Cluster.deliver(edit self, id: PacketId) {
 pub fn Cluster.discard(edit self, id: PacketId) { @network.discard(id) }
 
 fn Cluster.serve(edit self, client: Client, request: Request) {
-  proved require @world().allows_request(request)
+  proved require @world().allows(:request(client, request))
 
   reply: Reply = match request {
     :node(node, asked) => :node(node, @nodes[node].handle(asked))

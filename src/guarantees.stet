@@ -102,3 +102,29 @@ spec fn keeps_every_copy(before: [Node], after: [Node]) -> Bool {
     every entry, stored in node.entries { after[id].entries.get(entry) == stored }
   }
 }
+
+// A node is fenced by the time that its answer to a reader is sent, whatever it was asked.
+pub proof fn an_answer_to_a_reader_fences_the_node(cluster: Cluster) {
+  claim every _, packet in cluster.network.packets {
+    if packet is :reply(:reader(_), :node(node, _)) {
+      node < cluster.nodes.size and cluster.nodes[node].is_fenced
+    }
+  }
+}
+
+// A fenced node stays fenced, and gains no copy from the writer. Every method of Cluster claims
+// this, and `deliver` also claims that the writer is refused.
+spec fn keeps_the_writer_out(before: [Node], after: [Node]) -> Bool {
+  after.size == before.size and every id, node in before {
+    not node.is_fenced
+      or (after[id].is_fenced and every entry, stored in after[id].entries {
+        node.entries.has(entry) or stored.source == :reader
+      })
+  }
+}
+
+pub proof fn the_writer_never_seals(cluster: Cluster) {
+  claim every _, packet in cluster.network.packets {
+    if packet is :request(:writer, :store(:replace(record))) { record.state == :open }
+  }
+}

@@ -32,7 +32,7 @@ pub fn Network.send(edit self, take packet: Packet) {
 pub fn Network.send_requests(edit self, from: Client, take requests: List<Request>) {
   claim every id, packet in @packets {
     (old @packets).get(id) == packet
-      or packet is :request(_, request) and (old requests).has(request)
+      or packet is :request(sender, request) and sender == from and (old requests).has(request)
   }
 
   for request in take requests { @send(:request(from, request)) }

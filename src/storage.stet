@@ -17,6 +17,10 @@ pub spec fn Request.carries(self, entry: EntryId, payload: Text) -> Bool {
   }
 }
 
+pub spec fn Request.source(self) -> Source {
+  if self is :append(_, _, _) { :writer } else { :reader }
+}
+
 pub type Reply =
   | appended(entry: EntryId)
   | refused
@@ -76,10 +80,11 @@ pub fn Node.handle(edit self, request: Request) -> Reply {
     }
   }
 
-  // It keeps what it has, and stores only what it's sent.
+  // It keeps what it has, stores only what it's sent, and notes who sent it.
   claim every entry, stored in old @entries { @entries.get(entry) == stored }
   claim every entry, stored in @entries {
-    (old @entries).get(entry) == stored or request.carries(entry, stored.payload)
+    (old @entries).get(entry) == stored
+      or (request.carries(entry, stored.payload) and stored.source == request.source())
   }
 
   claim @acknowledged == old @acknowledged

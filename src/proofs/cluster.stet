@@ -126,8 +126,18 @@ spec fn World.allows_reply(self, reply: Reply) -> Bool {
 
 spec fn World.allows(self, packet: Packet) -> Bool {
   match packet {
-    :request(_, request) => @allows_request(request)
+    :request(client, request) => @allows_request(request) and keeps_to_role(client, request)
+    :reply(:reader(_), :node(node, answer)) => @bears_out(node, answer) and @nodes[node].is_fenced
     :reply(_, reply) => @allows_reply(reply)
+  }
+}
+
+// Only the writer appends and proposes open records, and it does nothing else.
+spec fn keeps_to_role(client: Client, request: Request) -> Bool {
+  (client == :writer) == match request {
+    :node(_, asked) => asked is :append(_, _, _)
+    :store(:replace(record)) => record.state == :open
+    :store(:fetch) => false
   }
 }
 
