@@ -27,6 +27,11 @@ pub type Writer {
   claim @replication.layout.agrees_before(@record.layout, @replication.end)
   claim @is_swapping or @replication.layout == @record.layout
 
+  // Once it's fenced, it stays so and acknowledges nothing more.
+  claim every pub method {
+    if old @is_fenced { @is_fenced and @acknowledged() == (old self).acknowledged() }
+  }
+
 pub fn Writer.new(record: Record, node_count: Size) -> Writer {
   require record.state == :open, record.layout.current().first == 0
 
@@ -52,9 +57,10 @@ pub spec fn Writer.proposes(self, record: Record) -> Bool {
     and record.layout == @replication.layout
 }
 
-// The writer sends only its own entries, a count that it has reached, and its pending swap.
+// The writer sends only its own entries, a count that it has reached, and its pending swap. Once
+// it's fenced, it sends nothing.
 pub spec fn Writer.may_send(self, request: Request) -> Bool {
-  match request {
+  not @is_fenced and match request {
     :node(_, :append(entry, payload, count)) => @wrote(entry, payload) and count <= @acknowledged()
     :store(:replace(record)) => @proposes(record)
     else => false
@@ -77,6 +83,12 @@ pub fn Writer.on_reply(edit self, reply: Reply) -> List<Request> {
     (old @replication).receipts.has(receipt)
       or reply == :node(receipt.node, :appended(receipt.entry))
   }
+
+  // It stops at the first sign of a reader, and at nothing else.
+  claim @is_fenced
+    == (old @is_fenced
+      or reply is :node(_, :refused)
+      or reply is :store(record) and record.state != :open)
 
   // Only the store can end a swap.
   claim (@record == old @record and @is_swapping == old @is_swapping)
@@ -146,6 +158,7 @@ fn Writer.awaited(self) -> List<NodeId> {
 }
 
 fn Writer.appends_from(self, first: EntryId) -> List<Request> {
+  proved require not @is_fenced
   claim every request in result { @may_send(request) }
 
   var requests = List<Request>()
