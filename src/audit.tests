@@ -1,26 +1,27 @@
-// Checks the log's rules against what's on the disks. This is written from the spec, and calls none
-// of the program's logic.
+// Checks the log's rules against what's on the disks and in the packets. This is written from the
+// spec, and calls none of the program's logic.
 import ./cluster { Cluster }
-import ./layout { Layout }
+import ./layout { EntryId, Layout, NodeId }
+import ./metadata { ReaderId, Record }
+import ./network { Packet }
+import ./storage { Node }
 
-// How many of the nodes that the layout names for an entry hold it, as it was written.
-fn count_copies(cluster: Cluster, layout: Layout, entry: Size) -> Int {
+fn nodes_named(layout: Layout, entry: EntryId) -> Set<NodeId> {
   var group = layout.segments[0].group
   for segment in layout.segments {
     if segment.first <= entry { group = segment.group }
   }
 
-  var holders = Set<Int>()
-  for offset in 0..layout.quorums.copies {
-    node = group[(entry + offset) % group.size]
-    if cluster.nodes[node].entries.get(entry)?.payload == cluster.writer.entries[entry] {
-      holders.add(node)
-    }
-  }
-
-  holders.size
+  Set.of(List.filled_by(layout.quorums.copies, offset => group[(entry + offset) % group.size]))
 }
 
+// How many of the nodes that the layout names for an entry hold it, as it was written.
+fn count_copies(cluster: Cluster, layout: Layout, entry: EntryId) -> Int {
+  nodes_named(layout, entry)
+    .count(node => cluster.nodes[node].entries.get(entry)?.payload == cluster.writer.entries[entry])
+}
+
+// Checks the rules that a single state can break.
 pub fn broken_rule(cluster: Cluster) -> Text? {
   record = cluster.store.record
   acknowledged = cluster.writer.replication.end
@@ -37,6 +38,121 @@ pub fn broken_rule(cluster: Cluster) -> Text? {
 
   for reader in cluster.readers {
     if reader.seal is not none and reader.seal != seal { return "reader {reader.id} disagrees" }
+  }
+
+  none
+}
+
+data Denial { reader: ReaderId, node: NodeId, entry: EntryId }
+
+// Also checks the rules about what has happened, so it has to see the cluster after every event. It
+// goes by what the nodes have said, and not by their `is_fenced` or a reader's own tally.
+pub type Audit {
+  nodes: List<Node>,
+  record: Record,
+  packets_seen: Size = 0,
+
+  // Where the writer last said that it would send its entries.
+  writer_layout: Layout,
+  have_answered_a_reader: Set<NodeId> = Set(),
+  denials: Set<Denial> = Set(),
+}
+
+pub fn Audit.new(cluster: Cluster) -> Audit {
+  record = cluster.store.record
+  Audit { nodes: cluster.nodes, record, writer_layout: record.layout }
+}
+
+pub fn Audit.broken_rule(edit self, cluster: Cluster) -> Text? {
+  var sent = List<Packet>()
+  for id in @packets_seen..cluster.network.sent {
+    if cluster.network.packets.get(id) is some(packet) { sent.push(packet) }
+  }
+
+  broken = @changed_seal(cluster)
+    else @late_write(sent)
+    else @changed_disk(cluster, sent)
+    else @unfounded_end(cluster)
+    else broken_rule(cluster)
+  @remember(cluster, sent)
+  broken
+}
+
+fn Audit.remember(edit self, cluster: Cluster, sent: [Packet]) {
+  @nodes = cluster.nodes
+  @record = cluster.store.record
+  @packets_seen = cluster.network.sent
+  if @record.state == :open { @writer_layout = @record.layout }
+  for packet in sent {
+    :reply(:reader(reader), :node(node, reply)) = packet else continue
+    @have_answered_a_reader.add(node)
+    if reply is :absent(entry) { @denials.add(Denial { reader, node, entry }) }
+  }
+}
+
+fn Audit.changed_seal(self, cluster: Cluster) -> Text? {
+  if @record.state is :sealed(_) and cluster.store.record != @record {
+    return "the sealed record changed"
+  }
+
+  none
+}
+
+fn Audit.late_write(self, sent: [Packet]) -> Text? {
+  for packet in sent {
+    :reply(:writer, :node(node, reply)) = packet else continue
+    if @have_answered_a_reader.has(node) and reply != :refused {
+      return "node {node} took a write after it answered a reader"
+    }
+  }
+
+  none
+}
+
+// A disk only gains a copy, and only with a receipt to whoever it names as the source. So a node
+// can't refuse a write and store it anyway.
+fn Audit.changed_disk(self, cluster: Cluster, sent: [Packet]) -> Text? {
+  for id, was in @nodes {
+    now = cluster.nodes[id]
+    for entry, stored in was.entries {
+      if now.entries.get(entry) != stored { return "node {id} lost or changed entry {entry}" }
+    }
+
+    for entry, stored in now.entries {
+      if was.entries.has(entry) { continue }
+      has_receipt = match stored.source {
+        :writer => sent.has(:reply(:writer, :node(id, :appended(entry))))
+        :reader => sent.any(packet => {
+          packet is :reply(:reader(_), reply) and reply == :node(id, :restored(entry))
+        })
+      }
+
+      if not has_receipt { return "node {id} stored entry {entry} without a receipt" }
+    }
+  }
+
+  none
+}
+
+// This looks at every reader that has settled on an end, and not only at the one that wins.
+fn Audit.unfounded_end(self, cluster: Cluster) -> Text? {
+  var ends = List<(ReaderId, EntryId)>()
+  if cluster.store.record.state is :sealed(seal) { ends.push((seal.reader, seal.length)) }
+  for id, reader in cluster.readers {
+    if reader.phase is :searching(search) and search.step == :finished {
+      ends.push((id, search.replication.end))
+    }
+  }
+
+  for (reader, entry) in ends {
+    may_have_it = nodes_named(@writer_layout, entry).count(node => {
+      not @denials.has(Denial { reader, node, entry })
+        or cluster.nodes[node].entries.get(entry)?.source == :writer
+    })
+
+    if may_have_it >= @writer_layout.quorums.acks {
+      return "reader {reader} ended the log at {entry} on too few denials"
+    }
   }
 
   none

@@ -1,5 +1,5 @@
 import random
-import ./audit { broken_rule }
+import ./audit { Audit, broken_rule }
 import ./layout { NodeId }
 import ./metadata { Seal }
 import ./network { Packet }
@@ -151,15 +151,51 @@ test "the rules hold in any order of events, and the log is sealed once the faul
   copies = rng.between(1, group_size)
   quorums = Quorums { group_size, copies, acks: rng.between(1, copies) }
   var cluster = Cluster(quorums, group_size + rng.below(3), 3)
+  var audit = Audit(cluster)
   recovery_starts = rng.below(300)
   for step in 0..recovery_starts + rng.below(300) {
-    was = copy cluster.store.record
     cluster.take_random_step(edit rng, step >= recovery_starts)
-    expect broken_rule(cluster) is none
-    if was.state is :sealed(_) { expect cluster.store.record == was }
+    expect audit.broken_rule(cluster) is none
   }
 
   for id in 0..3 { cluster.time_out(:reader(id)) }
-  cluster.deliver_where(_ => true)
+  while cluster.network.packets.keys().min() is some(id) {
+    cluster.deliver(id)
+    cluster.discard(id)
+    expect audit.broken_rule(cluster) is none
+  }
+
   expect cluster.readers.all(reader => reader.seal is not none)
+}
+
+// No cluster breaks a rule, so these tests show the audit two states from different histories.
+test "the audit notices a copy that's lost, or is stored without a receipt" {
+  var stored = cluster_with_entry()
+  stored.connect(:writer, [:node(1)])
+
+  var audit = Audit(cluster_with_entry())
+  expect audit.broken_rule(stored) == "node 1 stored entry 0 without a receipt"
+  expect audit.broken_rule(cluster_with_entry()) == "node 1 lost or changed entry 0"
+}
+
+test "the audit notices a write that's taken after an answer to a reader" {
+  var answered = cluster_with_entry()
+  answered.start_reader(0)
+  var written = copy answered
+  answered.deliver_where(packet => packet is :request(:reader(0), :node(1, _)))
+  written.deliver_where(packet => packet is :request(:writer, :node(0 | 1, _)))
+
+  var audit = Audit(answered)
+  expect audit.broken_rule(answered) is none
+  expect audit.broken_rule(written) == "node 1 took a write after it answered a reader"
+}
+
+test "the audit notices a seal whose denials it never saw, and a seal that's undone" {
+  var sealed = cluster_with_entry()
+  sealed.start_reader(0)
+  sealed.connect(:reader(0), [:store, :node(1), :node(2)])
+
+  var audit = Audit(cluster_with_entry())
+  expect audit.broken_rule(sealed) == "reader 0 ended the log at 0 on too few denials"
+  expect audit.broken_rule(cluster_with_entry()) == "the sealed record changed"
 }

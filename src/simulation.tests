@@ -1,9 +1,10 @@
-import ./audit { broken_rule }
+import ./audit { Audit }
 
 // Runs to the end, and checks the rules after every event.
 fn run(scenario: Scenario) -> Cluster {
   var simulation = Simulation(scenario)
-  while simulation.step() { expect broken_rule(simulation.cluster) is none }
+  var audit = Audit(simulation.cluster)
+  while simulation.step() { expect audit.broken_rule(simulation.cluster) is none }
   simulation.cluster
 }
 
