@@ -1,5 +1,8 @@
 // These tests run the real main on a simulated machine.
 import server/scenarios { CommandResult, run_command }
+import ./cluster { Cluster }
+import ./drawn { random_scenario }
+import ./printout { Printout }
 
 fn with_tool(scene: fn()) { scenarios.run(main, autostart: false, scene) }
 
@@ -87,5 +90,91 @@ test "options that make no sense are refused" with scenarios {
     result = run_command(arguments)
     expect result.exit_code == 2 and result.stdout == ""
     expect result.stderr.contains(message)
+  })
+}
+
+fn arguments_for(scenario: Scenario) -> Text {
+  "--seed {scenario.seed} --nodes {scenario.nodes} --group {scenario.group}"
+    + " --copies {scenario.copies} --acks {scenario.acks} --entries {scenario.entries}"
+    + " --readers {scenario.readers} --writer {scenario.writer.name}"
+    + " --reader-crashes {scenario.reader_crashes} --failures {scenario.failures}"
+    + " --outage {scenario.outage.ms()}ms --loss {scenario.loss}"
+    + " --patience {scenario.patience.ms()}ms"
+}
+
+// Some of these get enough nodes to widen the map, and some too little patience to finish.
+fn printed_scenario(seed: u64) -> Scenario {
+  drawn = random_scenario(seed)
+  Scenario {
+    ..drawn,
+    nodes: if seed % 3 == 0 { drawn.nodes + 8 } else { drawn.nodes },
+    patience: if seed % 4 == 0 { 200ms } else { drawn.patience },
+  }
+}
+
+fn final_cluster(scenario: Scenario) -> Cluster {
+  var simulation = Simulation(scenario)
+  while simulation.step() {}
+  simulation.cluster
+}
+
+// Runs a scenario through the command and also directly, and compares the two.
+fn check_printout(scenario: Scenario) {
+  cluster = final_cluster(scenario)
+  result = run_command("{arguments_for(scenario)} --map")
+  expect result.stderr == ""
+  expect result.exit_code == if cluster.store.record.state is :sealed(_) { 0 } else { 1 }
+
+  printout = Printout(result.stdout)
+  printout.expect_true_of(cluster)
+  printout.expect_no_holes(scenario.copies, scenario.acks)
+}
+
+test "what's printed is what the record, the disks and the readers hold" (seed: u64)
+    with scenarios {
+  with_tool(() => check_printout(printed_scenario(seed)))
+}
+
+type Ending =
+  | swap_by_writer
+  | swap_by_reader
+  | empty_last_range
+  | copies_past_the_end
+  | reader_without_seal
+  | wide_map
+  | left_recovering
+  | left_open_after_swap
+
+fn has_ending(cluster: Cluster, ending: Ending) -> Bool {
+  record = cluster.store.record
+  writer = cluster.writer
+  last_first = record.layout.current().first
+  length = record.seal()?.length
+  match ending {
+    :swap_by_writer => length is not none and writer.record.layout.segments.size > 1
+    :swap_by_reader =>
+      record.layout != writer.record.layout and record.layout != writer.replication.layout
+    :empty_last_range => last_first > 0 and length == last_first
+    :copies_past_the_end => length is some(end) and cluster.nodes.any(node => node.entries.has(end))
+    :reader_without_seal => length is not none and cluster.readers[0].seal is none
+    :wide_map => length is not none and cluster.nodes.size > 10
+    :left_recovering => record.state == :recovering
+    :left_open_after_swap => record.state == :open and last_first > 0
+  }
+}
+
+test "what's printed is true of three runs with each ending, however rare" with scenarios {
+  ending = each(Ending.all)
+  with_tool(() => {
+    var found = 0
+    for seed in 0..3000 {
+      scenario = printed_scenario(u64(seed))
+      if not has_ending(final_cluster(scenario), ending) { continue }
+      check_printout(scenario)
+      found += 1
+      if found == 3 { break }
+    }
+
+    expect found == 3
   })
 }

@@ -1,4 +1,5 @@
 import ./audit { Audit }
+import ./drawn { random_scenario }
 
 // Runs to the end, and checks the rules after every event.
 fn run(scenario: Scenario) -> Cluster {
@@ -6,29 +7,6 @@ fn run(scenario: Scenario) -> Cluster {
   var audit = Audit(simulation.cluster)
   while simulation.step() { expect audit.broken_rule(simulation.cluster) is none }
   simulation.cluster
-}
-
-fn pick(edit rng: random.Rng, low: u32, high: u32) -> u32 { u32(rng.between(low, high)) }
-
-fn random_scenario(seed: u64) -> Scenario {
-  var rng = random.new(seed)
-  group = pick(edit rng, 1, 5)
-  copies = pick(edit rng, 1, group)
-  readers = pick(edit rng, 1, 4)
-  Scenario {
-    seed,
-    nodes: pick(edit rng, group, group + 3),
-    group,
-    copies,
-    acks: pick(edit rng, 1, copies),
-    entries: pick(edit rng, 0, 24),
-    readers,
-    writer: if rng.chance(0.5) { :crash } else { :stall },
-    reader_crashes: pick(edit rng, 0, readers - 1),
-    failures: pick(edit rng, 0, 5),
-    outage: between(edit rng, 1ms, 2s),
-    loss: rng.below(40),
-  }
 }
 
 test "every reader that survives learns the seal" (seed: u64) {

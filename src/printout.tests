@@ -1,0 +1,162 @@
+// Reads the command's output back as a user would, and checks it against the cluster that it's
+// about. This calls nothing in report.stet or narration.stet.
+import ./cluster { Cluster }
+import ./layout { EntryId }
+
+data Range { entries: List<Int>, is_open_ended: Bool, group: List<Int> }
+
+// `marks` has the character below each node's number.
+data Row { marks: List<u8>, note: Text }
+
+pub type Printout {
+  story: List<Text>,
+  rows: List<Row>,
+  heading: Text,
+  ranges: List<Range>,
+  totals: List<Text>,
+}
+
+pub fn Printout.new(stdout: Str) -> Printout {
+  blocks = stdout.split_text("\n\n").map(block => block.lines().map(line => "{line}"))
+  [story, map, placement, totals] = blocks else panic("a run with --map prints four blocks")
+  Printout {
+    story: story.map(line => "{line.cut_text(" ms  ").1 else panic("a line has a time")}"),
+    rows: read_rows(map[1], map[2..]),
+    heading: placement[0],
+    ranges: placement[1..].map(line => read_range(line)),
+    totals,
+  }
+}
+
+fn number(word: Str) -> Int { word.to_int() else panic("{word} isn't a number") }
+fn numbers(first: Int, end: Int) -> List<Int> { List.filled_by(end - first, at => first + at) }
+
+fn read_range(line: Str) -> Range {
+  (range, some(nodes)) = line.cut_text("  node") else panic("a range has a group")
+  group = nodes.trim_prefix("s").words().map(word => number(word))
+  expect nodes.starts_with("s") == (group.size > 1)
+  entries: List<Int> = match range.words().list() {
+    ["no", "entries"] => []
+    ["entry", only] | ["entries", "from", only] => [number(only)]
+    ["entries", span] => {
+      (first, some(last)) = span.cut('-') else panic("a span has two ends")
+      expect number(first) < number(last)
+      numbers(number(first), number(last) + 1)
+    }
+    else => panic("{range} isn't a range")
+  }
+
+  Range { entries, is_open_ended: range.contains("from"), group }
+}
+
+// Goes by position, so a mark that's out of line with its node's number is misread.
+fn read_rows(header: Str, lines: [Text]) -> List<Row> {
+  nodes = header.trim().trim_prefix("entry").words().map(word => number(word))
+  expect nodes == numbers(0, nodes.size)
+  columns = numbers(0, header.size).filter(at => {
+    header[at].is_digit() and (header.get(at + 1) else ' ') == ' '
+  })
+
+  List.filled_by(lines.size, entry => {
+    line = lines[entry]
+    expect line.words().first() == "{entry}"
+    Row { marks: columns.map(at => line[at]), note: line[header.size..].trim() }
+  })
+}
+
+pub fn Printout.expect_true_of(self, cluster: Cluster) {
+  @expect_true_placement(cluster)
+  @expect_true_map(cluster)
+  @expect_true_totals(cluster)
+  @expect_true_story(cluster)
+}
+
+fn sealed_length(cluster: Cluster) -> EntryId? {
+  if cluster.store.record.state is :sealed(seal) { seal.length } else { none }
+}
+
+fn Printout.expect_true_placement(self, cluster: Cluster) {
+  record = cluster.store.record
+  segments = record.layout.segments
+  expect @heading == "Placement, from version {record.version} of the record:"
+  expect @ranges.size == segments.size
+  for at, range in @ranges {
+    first = segments[at].first
+    end = if at + 1 < segments.size { some(segments[at + 1].first) } else { sealed_length(cluster) }
+    expect range.group == segments[at].group.map(node => Int(node))
+    expect range.is_open_ended == (end is none)
+    expect range.entries == numbers(first, end else (first + 1))
+  }
+}
+
+fn Printout.expect_true_map(self, cluster: Cluster) {
+  expect @rows.size == cluster.writer.entries.size
+  for entry, row in @rows {
+    expect row.marks == cluster.nodes.map(node => match node.entries.get(entry)?.source {
+      none => u8('.')
+      some(:writer) => u8('w')
+      some(:reader) => u8('r')
+    })
+
+    is_in_log = entry < (sealed_length(cluster) else @rows.size)
+    is_acknowledged = entry < cluster.writer.replication.end
+    expect row.note == match (is_in_log, is_acknowledged) {
+      (true, true) => ""
+      (true, false) => "not acknowledged"
+      (false, _) => "past the end"
+    }
+  }
+}
+
+fn Printout.expect_true_totals(self, cluster: Cluster) {
+  writer = cluster.writer
+  expect @totals.size == cluster.readers.size + 2
+  expect @totals[0]
+    == "Writer: {writer.entries.size} written, {writer.replication.end} acknowledged"
+  for id, reader in cluster.readers {
+    expect @totals[1 + id] == match reader.seal?.length {
+      none => "Reader {id}: saw no seal"
+      some(0) => "Reader {id}: the log is empty"
+      some(length) => "Reader {id}: the last entry is {length - 1}"
+    }
+  }
+
+  verdict = @totals[@totals.size - 1]
+  if cluster.store.record.state is :sealed(seal) {
+    expect verdict == "Final length: {seal.length}, sealed by reader {seal.reader}"
+  } else {
+    expect verdict.starts_with("Not sealed: ")
+  }
+}
+
+// The story tells of each version once and in order, and of each reader that learned the seal.
+fn Printout.expect_true_story(self, cluster: Cluster) {
+  record = cluster.store.record
+  saves = @story.filter(line => line.contains(" saves "))
+  expect saves.size == record.version
+  for at, line in saves { expect line.contains(" saves version {at + 1}: ") }
+  if record.state is :sealed(seal) {
+    expect saves.last()
+      == "reader {seal.reader} saves version {record.version}: sealed at length {seal.length}"
+  }
+
+  accepted = cluster.readers.filter_map(reader => {
+    reader.seal.map(seal => "reader {reader.id} accepts length {seal.length}")
+  })
+
+  expect @story.filter(line => line.contains(" accepts ")).sorted() == accepted.sorted()
+}
+
+// Goes by the output alone: whoever looks for an entry where the placement says finds it in the
+// map.
+pub fn Printout.expect_no_holes(self, copies: Size, acks: Size) {
+  var next = 0
+  for range in @ranges.filter(range => not range.is_open_ended) {
+    for entry in range.entries {
+      expect entry == next
+      next += 1
+      stripe = numbers(entry, entry + copies).map(place => range.group[place % range.group.size])
+      expect Set.of(stripe).count(node => @rows[entry].marks[node] != '.') >= acks
+    }
+  }
+}
