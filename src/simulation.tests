@@ -1,5 +1,6 @@
 import ./audit { Audit }
 import ./drawn { random_scenario }
+import ./network { Packet }
 
 // Runs to the end, and checks the rules after every event.
 fn run(scenario: Scenario) -> Cluster {
@@ -64,4 +65,105 @@ test "some seeds make readers find different ends" {
   }
 
   expect races > 0
+}
+
+// The tests below check that the faults are the ones that NOTES.md and the options promise. They
+// write the numbers out, so that a change to one of the simulator's constants is noticed.
+
+// `delay` is counted from when the packet was sent, or else from when it last arrived.
+data Arrival { packet: Packet, delay: Duration, is_lost: Bool, is_repeated: Bool }
+
+// One event of a run. `actors` are the clients that changed or sent something.
+data Step { at: Duration, story: List<Text>, arrival: Arrival?, actors: List<Client> }
+
+fn history(scenario: Scenario) -> List<Step> {
+  var simulation = Simulation(Scenario { ..scenario, trace: true })
+  var steps = List<Step>(), left_at = Map<PacketId, Duration>()
+  loop {
+    var agenda = copy simulation.agenda
+    event = agenda.next()
+    before = copy simulation.cluster
+    if not simulation.step() { return steps }
+
+    after = simulation.cluster
+    at = agenda.now
+    story = simulation.take_story().map(line => "{line.cut_text(" ms  ").1 else ""}")
+    var step = Step { at, story, arrival: none, actors: actors(before, after) }
+
+    // An arrival that the trace doesn't show is waiting for a stalled writer.
+    if event is some(:arrival(id)) and step.story.first() is some(line) {
+      packet = before.network.packets[id]
+      is_lost = line.ends_with("(lost)")
+      is_repeated = after.network.packets.has(id)
+      step.arrival = Arrival { packet, delay: at - left_at[id], is_lost, is_repeated }
+      left_at[id] = at
+
+      // The trace tells the truth: a lost packet does nothing, and any other request is answered.
+      sent = after.network.sent - before.network.sent
+      if is_lost {
+        expect sent == 0 and step.actors.is_empty() and not is_repeated
+        expect after.nodes == before.nodes and after.store == before.store
+      } else if packet is :request(_, _) {
+        expect sent == 1
+      }
+    }
+
+    for id in before.network.sent..after.network.sent { left_at[id] = at }
+    steps.push(step)
+  }
+}
+
+fn actors(before: Cluster, after: Cluster) -> List<Client> {
+  var clients = List<Client>()
+  if after.writer != before.writer { clients.push(:writer) }
+  for id, reader in after.readers {
+    if reader != before.readers[id] { clients.push(:reader(id)) }
+  }
+
+  for id in before.network.sent..after.network.sent {
+    if after.network.packets[id] is :request(client, _) { clients.push_unique(client) }
+  }
+
+  clients
+}
+
+// Allows four standard deviations, and needs enough trials for that to be within `points` of
+// `percent`. The seeds are fixed, so a test that passes once passes every time.
+fn is_about(percent: Int, hits: Int, trials: Int, points: F64 = 0.5) -> Bool {
+  share = F64(percent) / 100.0
+  margin = 4.0 * (share * (1.0 - share) / F64(trials)).sqrt()
+  expect margin * 100.0 <= points
+  (F64(hits) / F64(trials) - share).abs() <= margin
+}
+
+// These are whole runs, since cutting one short would leave out slow packets. The writer only
+// stalls and no node fails, so it's the network that loses any that are lost.
+fn many_arrivals(loss: Int) -> List<Arrival> {
+  var arrivals = List<Arrival>(), seed: u64 = 0
+  while arrivals.size < 80_000 {
+    seed += 1
+    steps = history(Scenario { seed, loss, writer: :stall, failures: 0, entries: 10 })
+    arrivals.append(steps.filter_map(step => step.arrival))
+  }
+
+  arrivals
+}
+
+test "--loss is the share of packets that are lost, and of the rest 3% are slow and 2% repeat" {
+  set_time_limit(120s)
+  loss = each(0, 5, 30)
+  arrivals = many_arrivals(loss)
+  requests = arrivals.filter(arrival => arrival.packet is :request(_, _))
+  replies = arrivals.filter(arrival => arrival.packet is :reply(_, _))
+  expect is_about(loss, requests.count(arrival => arrival.is_lost), requests.size, points: 1.5)
+  expect is_about(loss, replies.count(arrival => arrival.is_lost), replies.size, points: 1.5)
+
+  delivered = arrivals.filter(arrival => not arrival.is_lost)
+  expect is_about(2, delivered.count(arrival => arrival.is_repeated), delivered.size)
+
+  // A stall holds up the writer's packets, so only the readers' show the network's own delays.
+  delays =
+    delivered.filter(arrival => arrival.packet.client() != :writer).map(arrival => arrival.delay)
+  expect is_about(3, delays.count(delay => delay > 10ms), delays.size)
+  expect delays.min() == 1ms and delays.max() == 100ms
 }
