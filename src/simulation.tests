@@ -73,8 +73,14 @@ test "some seeds make readers find different ends" {
 // `delay` is counted from when the packet was sent, or else from when it last arrived.
 data Arrival { packet: Packet, delay: Duration, is_lost: Bool, is_repeated: Bool }
 
-// One event of a run. `actors` are the clients that changed or sent something.
-data Step { at: Duration, story: List<Text>, arrival: Arrival?, actors: List<Client> }
+// One event of a run.
+data Step {
+  at: Duration,
+  story: List<Text>,
+  arrival: Arrival?,
+  actors: List<Client>,  // the clients that changed or sent something
+  group: List<NodeId>,   // the record's current group
+}
 
 fn history(scenario: Scenario) -> List<Step> {
   var simulation = Simulation(Scenario { ..scenario, trace: true })
@@ -88,7 +94,8 @@ fn history(scenario: Scenario) -> List<Step> {
     after = simulation.cluster
     at = agenda.now
     story = simulation.take_story().map(line => "{line.cut_text(" ms  ").1 else ""}")
-    var step = Step { at, story, arrival: none, actors: actors(before, after) }
+    group = after.store.record.layout.current().group
+    var step = Step { at, story, arrival: none, actors: actors(before, after), group }
 
     // An arrival that the trace doesn't show is waiting for a stalled writer.
     if event is some(:arrival(id)) and step.story.first() is some(line) {
@@ -166,4 +173,115 @@ test "--loss is the share of packets that are lost, and of the rest 3% are slow 
     delivered.filter(arrival => arrival.packet.client() != :writer).map(arrival => arrival.delay)
   expect is_about(3, delays.count(delay => delay > 10ms), delays.size)
   expect delays.min() == 1ms and delays.max() == 100ms
+}
+
+// When the story tells this line, if it does.
+fn time_of(steps: [Step], line: Str) -> Duration? {
+  steps.first_where(step => step.story.has("{line}"))?.at
+}
+
+test "a node of the group goes down for exactly --outage, and is deaf just for that long" (
+  seed: u64,
+) {
+  scenario = Scenario { ..random_scenario(seed), loss: 0, writer: :stall, reader_crashes: 0 }
+  var down_since = Map<NodeId, Duration>(), failures = 0
+  for step in history(scenario) {
+    for _, since in down_since { expect step.at <= since + scenario.outage }
+    for node in 0..scenario.nodes {
+      if step.story.has("node {node} goes down") {
+        expect step.group.has(node) and not down_since.has(node)
+        down_since[node] = step.at
+        failures += 1
+      } else if step.story.has("node {node} comes back") {
+        expect down_since.swap_remove(node) == step.at - scenario.outage
+      }
+    }
+
+    if step.arrival is some(arrival) {
+      is_for_down_node = arrival.packet is :request(_, :node(node, _)) and down_since.has(node)
+      expect arrival.is_lost == is_for_down_node
+    }
+  }
+
+  expect failures <= scenario.failures
+}
+
+test "each of --failures happens, if the run lasts and a node is left to fail" (seed: u64) {
+  // Nothing gets through, so the run lasts until its patience is gone.
+  failures = u32(seed % 7)
+  steps = history(Scenario { seed, failures, outage: 1h, entries: 8, loss: 100, patience: 300ms })
+  expect steps.count(step => step.story.any(line => line.ends_with("goes down")))
+    == min(failures, 4)
+}
+
+fn clients_of(scenario: Scenario) -> List<(Client, Text)> {
+  var clients: List<(Client, Text)> = [(:writer, "writer")]
+  for id in 0..scenario.readers { clients.push((:reader(id), "reader {id}")) }
+  clients
+}
+
+// The steps after the one that tells of a client's crash. There are none if it never crashes.
+fn after_crash(steps: [Step], name: Str) -> [Step] {
+  crash = steps.find_where(step => step.story.has("{name} crashes")) else return []
+  steps[crash + 1..]
+}
+
+test "a client that has crashed hears nothing and does nothing" (seed: u64) {
+  scenario = random_scenario(seed)
+  steps = history(scenario)
+  for (client, name) in clients_of(scenario) {
+    for step in after_crash(steps, name) {
+      expect not step.actors.has(client)
+      if step.arrival is some(arrival) and arrival.packet is :reply(to, _) and to == client {
+        expect arrival.is_lost
+      }
+    }
+  }
+}
+
+test "the first --reader-crashes readers crash unless they finish first, and no others do" (
+  seed: u64,
+) {
+  scenario = random_scenario(seed)
+  steps = history(scenario)
+  for id in 0..scenario.readers {
+    has_crashed = time_of(steps, "reader {id} crashes") is not none
+    has_finished =
+      steps.any(step => step.story.any(line => line.starts_with("reader {id} accepts")))
+    expect has_crashed != has_finished
+    expect id < scenario.reader_crashes or has_finished
+  }
+}
+
+test "readers crash in every step of a recovery" {
+  var last_acts = Set<Text>()
+  for seed in 0..100 {
+    steps = history(Scenario { seed: u64(seed), entries: 2, readers: 2, reader_crashes: 1 })
+    if time_of(steps, "reader 0 crashes") is none { continue }
+    acts = steps.flat_map(step => step.story).filter(line => {
+      line.starts_with("reader 0 ")
+        and not line.contains(" saves ")
+        and not line.ends_with("crashes")
+    })
+
+    last_acts.add(acts.last().map(line => "{line.words().get(2) else ""}") else "nothing")
+  }
+
+  expect last_acts == Set.of(["nothing", "fences", "searches", "restored"])
+}
+
+test "half of the requests that a client has on their way when it crashes are lost" {
+  set_time_limit(120s)
+  (client, name) = each((Client.writer, "writer"), (:reader(0), "reader 0"))
+  var requests = List<Arrival>()
+  for seed in 0..1000 {
+    scenario = Scenario { seed: u64(seed), loss: 0, failures: 0, entries: 3, readers: 2 }
+    for step in after_crash(history(Scenario { ..scenario, reader_crashes: 1 }), name) {
+      if step.arrival is some(arrival) and arrival.packet is :request(from, _) and from == client {
+        requests.push(arrival)
+      }
+    }
+  }
+
+  expect is_about(50, requests.count(request => request.is_lost), requests.size, points: 7.0)
 }
