@@ -33,12 +33,13 @@ pub type Cluster {
       and (old @writer.entries).is_prefix_of(@writer.entries)
       and @writer.acknowledged() >= (old @writer).acknowledged()
   }
+  claim every method except [append] { @writer.entries == old @writer.entries }
   claim every method { keeps_every_copy(old @nodes, @nodes) }
   claim every method { keeps_the_writer_out(old @nodes, @nodes) }
 
 pub fn Cluster.new(quorums: Quorums, node_count: Size, reader_count: Size) -> Cluster {
   require quorums.group_size <= node_count
-  claim result.store.record.layout.quorums == quorums
+  claim result.store.record.layout.quorums == quorums and result.writer.entries.is_empty()
 
   store = Store(quorums)
   writer = Writer(store.record, node_count)

@@ -50,6 +50,8 @@ pub type Simulation {
   last_progress: Duration = 0s,
   story: List<Text> = [],
 }
+  // The window of NOTES.md. It's written out, so that changing the constant breaks the claim.
+  claim @cluster.writer.entries.size - @cluster.writer.acknowledged() <= 8
 
 pub fn Simulation.new(scenario: Scenario) -> Simulation {
   var agenda = Agenda<Event>(), rng = random.new(scenario.seed)

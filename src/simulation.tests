@@ -79,7 +79,9 @@ data Step {
   story: List<Text>,
   arrival: Arrival?,
   actors: List<Client>,  // the clients that changed or sent something
-  group: List<NodeId>,   // the record's current group
+  written: Size,
+  acknowledged: Size,
+  group: List<NodeId>,  // the record's current group
 }
 
 fn history(scenario: Scenario) -> List<Step> {
@@ -94,8 +96,15 @@ fn history(scenario: Scenario) -> List<Step> {
     after = simulation.cluster
     at = agenda.now
     story = simulation.take_story().map(line => "{line.cut_text(" ms  ").1 else ""}")
-    group = after.store.record.layout.current().group
-    var step = Step { at, story, arrival: none, actors: actors(before, after), group }
+    var step = Step {
+      at,
+      story,
+      arrival: none,
+      actors: actors(before, after),
+      written: after.writer.entries.size,
+      acknowledged: after.writer.replication.end,
+      group: after.store.record.layout.current().group,
+    }
 
     // An arrival that the trace doesn't show is waiting for a stalled writer.
     if event is some(:arrival(id)) and step.story.first() is some(line) {
@@ -284,4 +293,73 @@ test "half of the requests that a client has on their way when it crashes are lo
   }
 
   expect is_about(50, requests.count(request => request.is_lost), requests.size, points: 7.0)
+}
+
+test "the writer takes an entry every 5 ms, whenever fewer than 8 are unacknowledged" (seed: u64) {
+  scenario = Scenario { ..random_scenario(seed), writer: :crash }
+  steps = history(scenario)
+  readers_start = time_of(steps, "the writer seems dead") else panic("the readers always start")
+  var written = 0, next_tick = 0ms, has_been_full = false
+  for step in steps.filter(step => step.at < readers_start) {
+    // Other events can share a tick's millisecond, and make room before the tick or after it.
+    if step.at > next_tick {
+      expect has_been_full
+      next_tick = Duration.from_ms(step.at.ms().round_up(5))
+    }
+
+    if step.written > written {
+      expect step.written == written + 1 and step.at == next_tick
+      next_tick += 5ms
+      has_been_full = false
+    }
+
+    expect step.written - step.acknowledged <= 8
+    is_full = step.written - step.acknowledged == 8
+    has_been_full = is_full or (has_been_full and step.at == next_tick)
+    written = step.written
+  }
+}
+
+test "readers start when the writer stops, or has acknowledged nothing for a second" (seed: u64) {
+  scenario = random_scenario(seed)
+  var acknowledged = 0, last_progress = 0ms
+  for step in history(scenario) {
+    if step.acknowledged > acknowledged { last_progress = step.at }
+    acknowledged = step.acknowledged
+    has_stopped = step.story.has("writer crashes") or step.story.has("writer stalls")
+    expect has_stopped == (step.written == scenario.entries)
+    expect step.actors.all(client => client == :writer)
+
+    // The silence is noticed at the writer's next 5 ms tick.
+    silence = step.at - last_progress
+    expect silence < 1005ms
+    if step.story.has("the writer seems dead") {
+      expect has_stopped or silence >= 1s
+      return
+    }
+
+    expect not has_stopped
+  }
+
+  panic("the readers never started")
+}
+
+test "a stalled writer does nothing until it wakes" (seed: u64) {
+  var is_stalled = false
+  for step in history(Scenario { ..random_scenario(seed), writer: :stall }) {
+    expect not (is_stalled and step.actors.has(:writer))
+    if step.story.has("writer stalls") { is_stalled = true }
+    if step.story.has("writer wakes") { is_stalled = false }
+  }
+
+  expect not is_stalled
+}
+
+test "unanswered requests are repeated every 25 ms" {
+  // With no spare, a timeout can only repeat what was asked. The window is full after 35 ms.
+  steps = history(Scenario { nodes: 4, loss: 100, readers: 1, patience: 2s })
+  client = each(Client.writer, :reader(0))
+  times = steps.filter(step => step.at > 35ms and step.actors.has(client)).map(step => step.at)
+  expect times.size > 30
+  for at in 1..times.size { expect times[at] - times[at - 1] == 25ms }
 }
