@@ -34,4 +34,6 @@
 - Whatever `--loss` is, 3% of packets are slow and 2% arrive again. About half of the requests that a
   client has on their way when it crashes are lost.
 - `--failures` is an upper bound: none happens after the run is over, or while the whole group is down.
+- For `--patience`, progress is an entry acknowledged, or a reader starting to fence, starting on an
+  entry, or finding the end.
 - A crashed reader doesn't come back, so at least one reader has to be left.

@@ -1,6 +1,7 @@
 import ./audit { Audit }
 import ./drawn { random_scenario }
 import ./network { Packet }
+import ./reader { Reader }
 
 // Runs to the end, and checks the rules after every event.
 fn run(scenario: Scenario) -> Cluster {
@@ -82,6 +83,7 @@ data Step {
   written: Size,
   acknowledged: Size,
   group: List<NodeId>,  // the record's current group
+  stages: List<Text>,   // how far each reader has got
 }
 
 fn history(scenario: Scenario) -> List<Step> {
@@ -104,6 +106,7 @@ fn history(scenario: Scenario) -> List<Step> {
       written: after.writer.entries.size,
       acknowledged: after.writer.replication.end,
       group: after.store.record.layout.current().group,
+      stages: after.readers.map(reader => stage(reader)),
     }
 
     // An arrival that the trace doesn't show is waiting for a stalled writer.
@@ -126,6 +129,14 @@ fn history(scenario: Scenario) -> List<Step> {
 
     for id in before.network.sent..after.network.sent { left_at[id] = at }
     steps.push(step)
+  }
+}
+
+fn stage(reader: Reader) -> Text {
+  match reader.phase {
+    :opening => "opening"
+    :fencing(_) => "fencing"
+    :searching(search) => if search.step == :finished { "done" } else { "at {search.entry()}" }
   }
 }
 
@@ -362,4 +373,21 @@ test "unanswered requests are repeated every 25 ms" {
   times = steps.filter(step => step.at > 35ms and step.actors.has(client)).map(step => step.at)
   expect times.size > 30
   for at in 1..times.size { expect times[at] - times[at - 1] == 25ms }
+}
+
+test "--patience cuts a run off once nobody has got further for that long, and no sooner" (
+  seed: u64,
+) {
+  scenario = random_scenario(seed)
+  patience = Duration.from_ms(Int(1 + seed % 150))
+  var expected = List<Step>(), last_progress = 0ms
+  var reached = (0, List<Text>.filled(scenario.readers, "opening"))
+  for step in history(scenario) {
+    if step.at - last_progress > patience { break }
+    expected.push(step)
+    if (step.acknowledged, step.stages) != reached { last_progress = step.at }
+    reached = (step.acknowledged, step.stages)
+  }
+
+  expect history(Scenario { ..scenario, patience }) == expected
 }
