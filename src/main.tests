@@ -135,6 +135,15 @@ test "what's printed is what the record, the disks and the readers hold" (seed: 
   with_tool(() => check_printout(printed_scenario(seed)))
 }
 
+test "a run that ends before anything of note prints no story, and the rest is true"
+    with scenarios {
+  with_tool(() => {
+    scenario = printed_scenario(2794950462343110228)
+    expect run_command(arguments_for(scenario)).stdout.starts_with("\nPlacement, ")
+    check_printout(scenario)
+  })
+}
+
 type Ending =
   | swap_by_writer
   | swap_by_reader

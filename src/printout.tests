@@ -17,7 +17,12 @@ pub type Printout {
 }
 
 pub fn Printout.new(stdout: Str) -> Printout {
-  blocks = stdout.split_text("\n\n").map(block => block.lines().map(line => "{line}"))
+  // An empty line ends each block. The story has no lines if the run ended before anything of note.
+  var blocks: List<List<Text>> = [[]]
+  for line in stdout.lines() {
+    if line.is_empty() { blocks.push([]) } else { blocks[blocks.size - 1].push("{line}") }
+  }
+
   [story, map, placement, totals] = blocks else panic("a run with --map prints four blocks")
   Printout {
     story: story.map(line => "{line.cut_text(" ms  ").1 else panic("a line has a time")}"),
