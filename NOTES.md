@@ -19,6 +19,7 @@
 4. All readers agree on the last entry, however many recover at once, and a sealed record never
    changes.
 5. A node that has answered a reader never takes another write from the writer.
+6. A copy that a node has stored is never lost or changed.
 
 ## Other rules that a user would notice
 - An entry that was never acknowledged may end up in the sealed log or not. Copies past the end stay
@@ -31,8 +32,9 @@
   answer in between, and goes to the back of the spares. With no spare, the client keeps asking.
 - A reader may swap nodes to restore an entry. Only the winning reader's swaps reach the record.
 - A range in the placement can have no entries, if the log ends where a swap began.
-- Whatever `--loss` is, 3% of packets are slow and 2% arrive again. About half of the requests that a
-  client has on their way when it crashes are lost.
+- A packet takes 1 to 10 ms. Whatever `--loss` is, 3% of those that aren't lost are slow and take 10
+  to 100 ms, and 2% arrive again.
+- About half of the requests that a client has on their way when it crashes are lost.
 - `--failures` is an upper bound: none happens after the run is over, or while the whole group is down.
 - For `--patience`, progress is an entry acknowledged, or a reader starting to fence, starting on an
   entry, or finding the end.

@@ -70,21 +70,52 @@ src/reader.stet. src/cluster.stet connects them, and src/simulation.stet chooses
 ## What's proved
 
 These hold for any number of nodes and readers, any quorums, and any order of deliveries, losses,
-repeats and timeouts. Most are stated in src/guarantees.stet. They assume that nodes and the store
-keep what they've stored, and that packets aren't altered.
+repeats and timeouts. Most are stated in src/guarantees.stet, and the rest in src/cluster.stet and
+src/writer.stet.
 
 - The sealed log includes every acknowledged entry, even one that's acknowledged after the seal.
 - It has no holes. Each of its entries is on at least `--acks` different nodes of those that the
   record names for it, exactly as it was written. So is each acknowledged entry before the seal.
 - A timeout never ends the search. A log is only sealed where more than `copies - acks` of the next
-  entry's nodes are fenced and never took it from the writer.
+  entry's nodes are fenced and never took it from the writer. Those are its nodes by the writer's
+  last saved placement, whatever a reader has swapped since.
 - Every reader that learns of a seal learns the one in the record, and a sealed record never changes.
-- Once a node has answered a reader, it refuses every write from the writer.
+- A node is fenced by the time that it sends any answer to a reader, and no later event unfences it.
+  Whatever the writer then sends it is refused, and changes no disk.
+- No event loses or changes a copy that a node has stored.
+- The writer never proposes a seal. Once it hears a refusal, or sees a record that isn't open, it
+  sends and acknowledges nothing more.
+
+One rule of the simulator is proved too: the writer never has more than 8 entries unacknowledged.
+
+### Where the proofs stop
+
+- They're about the simulated cluster. It has no event in which a disk or the store fails, or a
+  packet is altered, so they say nothing of those.
+- They say that nothing wrong happens, and not that anything gets done. A cluster that never sealed
+  its log would keep them all.
+- They don't rule out a panic, which would end the run.
+- They end at the cluster's state, and don't cover the options or what's printed.
 
 ## What's only tested
 
-- That the log does get sealed when enough nodes answer, and that nothing panics. Random runs
-  check this, beside an independent audit of the disks after every event.
+- That the log does get sealed when enough nodes answer, and that nothing panics. Random runs check
+  this. After every event, an independent audit of the disks and packets also checks each rule that
+  NOTES.md says must always hold.
 - That fencing waits for every stripe, and when a silent node is swapped out. The rules above don't
   depend on either.
-- The simulated faults, the options, and all that's printed.
+- That what's printed is true. Tests read back the placement, the map, the totals, and the story's
+  saves and accepted lengths, and compare them with the record, the disks and the readers. They do so
+  on random runs, and on runs picked for rare endings, such as a reader's swap or an empty range. The
+  rest of the story and the trace's words are checked on fixed cases, or as part of the faults below.
+- That the faults are as promised: the shares of packets that are lost, slow and repeated, the length
+  of an outage, that a crashed or stalled client does nothing, and that readers crash in every step
+  of a recovery. The shares are measured on fixed seeds, to within four standard deviations.
+- The timing: an entry every 5 ms until the window is full, a retry every 25 ms, when the readers
+  start, and when `--patience` ends a run.
+
+## What's checked at run time
+
+- The options are checked before the run starts, and wrong ones exit with 2.
+- A few conditions inside the program are left as guards, such as that a spare isn't already in the
+  group that it joins. If one failed, the run would stop with a panic.
