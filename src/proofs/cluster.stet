@@ -156,8 +156,6 @@ proof fn was_appended(cluster: Cluster, entry: EntryId) {
     >= layout.quorums.acks
 
   spec replication = cluster.writer.replication
-  prove replication.layout.quorums == layout.quorums
-  prove replication.layout.nodes_for(entry) == layout.nodes_for(entry)
   count_grows(
     layout.nodes_for(entry),
     node => replication.receipts.has(Receipt { node, entry }),
