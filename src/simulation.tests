@@ -42,6 +42,14 @@ test "the writer swaps out a failed node and carries on" {
   expect swaps > 0  // A node may fail too late for the writer to notice, but not in every run.
 }
 
+test "a node that dies two seconds before the writer doesn't stop the seal" {
+  quorums = Scenario { group: 5, acks: 1 }
+  var simulation =
+    Simulation(Scenario { ..quorums, seed: 66, entries: 1000, failures: 1, outage: 1h, loss: 0 })
+  while simulation.step() {}
+  expect simulation.cluster.store.record.seal() is not none
+}
+
 test "a stalled writer wakes, and is fenced out" (seed: u64) {
   writer = run(Scenario { seed, entries: 5, writer: :stall }).writer
   expect writer.is_fenced
