@@ -1,3 +1,4 @@
+import random
 import ./layout { Quorums, Segment }
 
 // Entry 0 goes to nodes 0 and 1, and entry 1 to nodes 1 and 2. Node 3 is spare.
@@ -59,4 +60,46 @@ test "the writer stops when a node refuses it, or a reader has changed the recor
   _ = writer.on_reply(each(Reply.node(0, :refused), :store(claimed)))
   expect writer.is_fenced
   expect writer.on_timeout().is_empty() and writer.append("c").is_empty()
+}
+
+// Every node but `deaf` answers at once. Returns true if that one was asked.
+fn Writer.answer_except(edit self, requests: [Request], deaf: NodeId?) -> Bool {
+  for request in requests {
+    if request is :node(node, :append(entry, _, _)) and node != deaf { @hears([(node, entry)]) }
+  }
+
+  requests.any(request => request is :node(node, _) and node == deaf)
+}
+
+test "under any quorums, a node is swapped out just if it's silent for three timeouts" (seed: u64) {
+  var rng = random.new(seed)
+  group_size = rng.between(1, 12)
+  copies = rng.between(1, group_size)
+  quorums = Quorums { group_size, copies, acks: rng.between(1, copies) }
+  var writer = Writer(Record(quorums), group_size + rng.between(1, 2))
+  for _ in 0..10 {
+    // From its next request, the node hears nothing until this many timeouts have passed.
+    node = writer.record.layout.current().group[rng.below(group_size)]
+    silence = rng.between(1, 3)
+    var has_been_asked = false, timeouts = 0
+    while timeouts < silence {
+      expect not writer.is_swapping
+      is_timeout = rng.chance(0.4)
+      requests = if is_timeout { writer.on_timeout() } else { writer.append("a") }
+      if is_timeout and has_been_asked { timeouts += 1 }
+      deaf = if timeouts < silence { some(node) } else { none }
+      if writer.answer_except(requests, deaf) { has_been_asked = true }
+    }
+
+    expect writer.is_swapping == (silence == 3)
+    if writer.is_swapping {
+      requests = writer.on_reply(:store(writer.proposal()))
+      expect not writer.answer_except(requests, node)
+      expect not writer.record.layout.current().group.has(node)
+    }
+
+    // Once the rest is answered, the writer goes quiet.
+    _ = writer.answer_except(writer.on_timeout(), none)
+    expect writer.on_timeout().is_empty() and writer.acknowledged() == writer.entries.size
+  }
 }
