@@ -4,8 +4,8 @@
 - **Can a node lose its disk?** The spec doesn't say. Here a failed node goes silent, and keeps its
   entries and its fence. A node that came back empty would deny entries that it once stored, so it
   would have to rejoin as a new node.
-- **How many copies make "no holes"?** Here it's as many as an acknowledgment takes. Nothing tops an
-  entry up to its full number of copies afterward.
+- **How many copies make "no holes"?** Here it's as many as an acknowledgment takes. Nothing makes
+  sure that an entry reaches its full number of copies afterward.
 - **Can the metadata store fail?** Here it's one reliable record with compare-and-set. Only the
   messages to and from it are lost, repeated and delayed.
 
@@ -30,6 +30,8 @@
   heavy faults, a run can write fewer entries than `--entries`.
 - Clients repeat unanswered requests every 25 ms. A node is swapped out at its third timeout with no
   answer in between, and goes to the back of the spares. With no spare, the client keeps asking.
+- That goes for a node whose entries were acknowledged without it too. The writer repeats just the
+  latest of those, until the node answers anything.
 - A reader may swap nodes to restore an entry. Only the winning reader's swaps reach the record.
 - A range in the placement can have no entries, if the log ends where a swap began.
 - A packet takes 1 to 10 ms. Whatever `--loss` is, 3% of those that aren't lost are slow and take 10

@@ -10,7 +10,7 @@ const race: [u8] = embed "../test/race.out"
 
 test "a swap, a crash, and readers that propose different lengths" with scenarios {
   with_tool(() => {
-    expect run_command("--seed 22") == CommandResult { stdout: race.utf8_lossy() }
+    expect run_command("--seed 25") == CommandResult { stdout: race.utf8_lossy() }
   })
 }
 
@@ -25,7 +25,7 @@ test "the map shows who stored each copy" with scenarios {
             4  w w w . r . . .  not acknowledged
             5  . . . w r r . .  not acknowledged
       """)
-    expect run_command("--seed 22 --map").stdout
+    expect run_command("--seed 25 --map").stdout
         .lines()
         .count(line => line.ends_with("past the end"))
       == 1
@@ -34,7 +34,7 @@ test "the map shows who stored each copy" with scenarios {
 
 test "a trace adds the packets, and changes nothing else" with scenarios {
   with_tool(() => {
-    lines = run_command("--seed 22 --trace").stdout.lines().map(line => "{line}")
+    lines = run_command("--seed 25 --trace").stdout.lines().map(line => "{line}")
     expect lines.filter(line => not line.contains(" -> ")).join("\n") + "\n" == race.utf8_lossy()
     expect lines.any(line => line.ends_with("writer -> node 0: append 0, with 0 acknowledged"))
     expect lines.any(line => line.ends_with("-> reader 1: absent 59"))

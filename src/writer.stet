@@ -19,6 +19,10 @@ pub type Writer {
 
   // A reader has taken over, so the writer has stopped for good.
   pub readonly is_fenced: Bool = false,
+
+  // The members that haven't answered since an entry was acknowledged without them, each with the
+  // latest such entry. The writer keeps sending it, to tell a dead node from a lost packet.
+  stragglers: Map<NodeId, EntryId> = Map(),
   spares: Spares,
 }
   claim @record.state == :open
@@ -100,6 +104,7 @@ pub fn Writer.on_reply(edit self, reply: Reply) -> List<Request> {
   match reply {
     :node(node, :appended(entry)) => {
       @spares.on_answer(node)
+      _ = @stragglers.swap_remove(node)
       @replication.add(Receipt { node, entry })
       @acknowledge()
     }
@@ -111,7 +116,7 @@ pub fn Writer.on_reply(edit self, reply: Reply) -> List<Request> {
       @record = record
       @is_swapping = false
       @acknowledge()
-      return @appends_from(@acknowledged())
+      return @unanswered()
     }
   }
 
@@ -129,10 +134,11 @@ pub fn Writer.on_timeout(edit self) -> List<Request> {
 
   if @is_fenced { return [] }
   if not @is_swapping {
-    swap = @spares.on_timeout(@awaited()) else return @appends_from(@acknowledged())
+    swap = @spares.on_timeout(@awaited()) else return @unanswered()
 
     // allow(slow-guard): it looks at one group, once for each swap.
     @replication.swap(swap)
+    _ = @stragglers.swap_remove(swap.failed)
     @is_swapping = true
   }
 
@@ -143,18 +149,30 @@ pub fn Writer.on_timeout(edit self) -> List<Request> {
 pub fn Writer.proposal(self) -> Record { @record.next(:open, @replication.layout) }
 
 fn Writer.acknowledge(edit self) {
-  claim identical(self, Writer { ..old self, replication: @replication })
+  claim identical(self, Writer { ..old self, replication: @replication, stragglers: @stragglers })
   claim @replication.layout == old @replication.layout and @replication.end >= old @replication.end
   claim identical(@replication.receipts, old @replication.receipts)
 
   if @is_swapping { return }
-  while @replication.end < @entries.size and @replication.confirm_next() {}
+  while @replication.end < @entries.size and @replication.confirm_next() {
+    entry = @replication.end - 1
+    for node in @replication.awaited(entry) { @stragglers[node] = entry }
+  }
 }
 
 fn Writer.awaited(self) -> List<NodeId> {
   var nodes = List<NodeId>()
   for entry in @acknowledged()..@entries.size { nodes.append(@replication.awaited(entry)) }
-  nodes
+  nodes + @stragglers.keys()
+}
+
+fn Writer.unanswered(self) -> List<Request> {
+  proved require not @is_fenced
+  claim every request in result { @may_send(request) }
+
+  var requests = @appends_from(@acknowledged())
+  for node, entry in @stragglers { requests.push(@request_for(node, entry)) }
+  requests
 }
 
 fn Writer.appends_from(self, first: EntryId) -> List<Request> {
@@ -163,10 +181,12 @@ fn Writer.appends_from(self, first: EntryId) -> List<Request> {
 
   var requests = List<Request>()
   for entry in first..@entries.size {
-    for node in @replication.awaited(entry) {
-      requests.push(:node(node, :append(entry, @entries[entry], @acknowledged())))
-    }
+    for node in @replication.awaited(entry) { requests.push(@request_for(node, entry)) }
   }
 
   requests
+}
+
+fn Writer.request_for(self, node: NodeId, entry: EntryId) -> Request {
+  :node(node, :append(entry, @entries[entry], @acknowledged()))
 }
