@@ -19,4 +19,6 @@ expect_cheap_swaps() {
     { echo "$*: took $seconds s, against $calm s with no faults"; exit 1; }
 }
 
+expect_cheap_swaps --loss 0 --failures 700 --outage 1h --acks 3
+expect_cheap_swaps --loss 5 --writer stall --readers 10
 expect_cheap_swaps --loss 5
