@@ -12,7 +12,11 @@ pub data Quorums { group_size: Size, copies: Size, acks: Size }
 // A group holds the entries from `first` up to where the next segment starts.
 pub data Segment { first: EntryId, group: List<NodeId> }
 
-pub type Layout { pub readonly quorums: Quorums, pub readonly segments: List<Segment> }
+// Every client, and every packet from the store, has a layout, so they share its segments.
+pub type Layout {
+  pub readonly quorums: Quorums,
+  pub readonly segments: Frozen<List<Frozen<Segment>>>,
+}
   claim @segments.size > 0 and @segments[0].first == 0
   claim every j in 0..@segments.size {
     every i in 0..j { @segments[i].first < @segments[j].first }
@@ -32,7 +36,7 @@ pub fn Layout.new(quorums: Quorums) -> Layout {
   claim result.quorums == quorums and result.current().first == 0
 
   group = List.filled_by(quorums.group_size, node => NodeId(node))
-  Layout { quorums, segments: [Segment { first: 0, group }] }
+  Layout { quorums, segments: Frozen.of([Frozen.of(Segment { first: 0, group })]) }
 }
 
 // The last segment, which has no end until the log is sealed.
@@ -78,13 +82,14 @@ pub spec fn Layout.agrees_before(self, other: Layout, end: EntryId) -> Bool {
 pub data Swap { failed: NodeId, spare: NodeId }
 
 // Makes the swap for the entries from `first` on.
-pub fn Layout.swapped(take self, swap: Swap, first: EntryId) -> Layout {
+pub fn Layout.swapped(self, swap: Swap, first: EntryId) -> Layout {
   require first >= @current().first, not @current().group.has(swap.spare)
-  claim result.agrees_before(old self, first)
+  claim result.agrees_before(self, first)
   claim result.current().first == first
 
   group = @current().group.map(node => if node == swap.failed { swap.spare } else { node })
-  if @current().first == first { _ = @segments.pop() }  // That segment would hold nothing.
-  @segments.push(Segment { first, group })
-  self
+  var segments = copy @segments.value
+  if @current().first == first { _ = segments.pop() }  // That segment would hold nothing.
+  segments.push(Frozen.of(Segment { first, group }))
+  Layout { quorums: @quorums, segments: Frozen.of(segments) }
 }
