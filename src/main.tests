@@ -74,6 +74,22 @@ test "a log that can't be sealed exits with 1" with scenarios {
   })
 }
 
+test "a log that isn't sealed for another reason doesn't blame the search" with scenarios {
+  (arguments, reason) = each(
+    ("--loss 0 --patience 10ms", "the run ended before any reader marked the record as recovering"),
+    (
+      "--seed 198 --loss 20 --entries 0 --readers 1 --patience 50ms",
+      "a reader found the end, but the run ended before a seal reached the store",
+    ),
+  )
+
+  with_tool(() => {
+    result = run_command(arguments)
+    expect result.exit_code == 1
+    expect result.stdout.lines().last() == "Not sealed: {reason}"
+  })
+}
+
 test "options that make no sense are refused" with scenarios {
   (arguments, message) = each(
     ("--acks 4", "--acks can't be more than --copies"),
