@@ -151,6 +151,11 @@ test "what's printed is what the record, the disks and the readers hold" (seed: 
   with_tool(() => check_printout(printed_scenario(seed)))
 }
 
+test "what's printed is true wherever --patience cuts a recovery off" (seed: u64) with scenarios {
+  patience = Duration.from_ms(Int(30 + seed % 70))
+  with_tool(() => check_printout(Scenario { ..random_scenario(seed), patience }))
+}
+
 test "a run that ends before anything of note prints no story, and the rest is true"
     with scenarios {
   with_tool(() => {

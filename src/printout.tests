@@ -131,7 +131,17 @@ fn Printout.expect_true_totals(self, cluster: Cluster) {
     expect verdict == "Final length: {seal.length}, sealed by reader {seal.reader}"
   } else {
     expect verdict.starts_with("Not sealed: ")
+    @expect_true_reason(verdict)
   }
+}
+
+// The reason for an unsealed log has to agree with how far the story got.
+fn Printout.expect_true_reason(self, verdict: Str) {
+  was_marked = @story.any(line => line.ends_with(": recovering"))
+  was_found = @story.any(line => line.contains(" proposes length "))
+  expect verdict.contains("before any reader marked") == (not was_marked)
+  expect verdict.contains("heard too little") == (was_marked and not was_found)
+  expect verdict.contains("found the end") == was_found
 }
 
 // The story tells of each version once and in order, and of each reader that learned the seal.
