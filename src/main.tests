@@ -68,7 +68,7 @@ test "a log that can't be sealed exits with 1" with scenarios {
 
       Writer: 8 written, 0 acknowledged
       Reader 0: saw no seal
-      Not sealed: the readers heard too little to tell where the log ends
+      Not sealed: the run ended before any reader marked the record as recovering
 
       """)
   })

@@ -16,7 +16,17 @@ pub fn summary(cluster: Cluster) -> Text {
 
   text + match record.seal() {
     some(seal) => "Final length: {seal.length}, sealed by reader {seal.reader}\n"
-    none => "Not sealed: the readers heard too little to tell where the log ends\n"
+    none => "Not sealed: {why_unsealed(cluster)}\n"
+  }
+}
+
+fn why_unsealed(cluster: Cluster) -> Str {
+  if cluster.store.record.state == :open {
+    "the run ended before any reader marked the record as recovering"
+  } else if cluster.readers.any(reader => reader.proposal() is not none) {
+    "a reader found the end, but the run ended before a seal reached the store"
+  } else {
+    "the readers heard too little to tell where the log ends"
   }
 }
 
