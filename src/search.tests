@@ -61,3 +61,9 @@ test "a restore goes on when a node that answered too late is swapped back in" {
   expect search.requests() == [:node(1, :restore(0, "a"))]
   expect search.on_reply(1, :restored(0))
 }
+
+test "a search needs no memory for the nodes that it never uses" {
+  record = Record(Quorums { group_size: 4, copies: 3, acks: 2 })
+  searches = List.filled_by(1000, _ => Search(record, 0, 1_000_000))
+  expect searches.all(search => search.requests() == new_search().requests())
+}
