@@ -27,3 +27,23 @@ test "with no spare, there's no swap" {
   var spares = Spares(2, [0, 1])
   expect spares.swaps(9, [0, 1]).is_empty()
 }
+
+test "with any number of nodes, unused spares come in order, and then those that failed" (
+  extra: u32,
+  places: [Bool; 8],
+) {
+  var group = List.filled_by(8, node => NodeId(node)).filter(node => node == 3 or places[node])
+  node_count = 9 + Int(extra)
+  var spares = Spares(node_count, group)
+
+  // Twenty swaps can't reach past the first 28 nodes.
+  var queue = List.filled_by(min(node_count, 28), node => NodeId(node))
+  queue.retain(node => not group.has(node))
+  for turn in 0..20 {
+    place = turn % group.size
+    swap = Swap { failed: group[place], spare: queue.remove(0) }
+    expect spares.swaps(3, [swap.failed]) == [swap]
+    queue.push(swap.failed)
+    group[place] = swap.spare
+  }
+}
