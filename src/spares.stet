@@ -5,21 +5,22 @@ import ./layout { NodeId, Swap }
 const timeouts_before_swap = 3
 
 pub type Spares {
-  // A node that's swapped out goes to the back, so it's only tried again after all the others.
-  queue: Deque<NodeId>,
+  node_count: Size,
+  first_group: Set<NodeId>,
+
+  // From this node on, those outside the first group are unused. They aren't listed, since every
+  // reader has its own Spares, and there may be very many nodes.
+  next_unused: NodeId = 0,
+
+  // A node that's swapped out is only tried again after all the others.
+  swapped_out: Deque<NodeId> = Deque(),
 
   // How many timeouts each node has caused since it last answered.
-  timeouts: Map<NodeId, Size>,
+  timeouts: Map<NodeId, Size> = Map(),
 }
 
 pub fn Spares.new(node_count: Size, group: [NodeId]) -> Spares {
-  members = Set.of(group)
-  var queue = Deque<NodeId>()
-  for node in 0..node_count {
-    if not members.has(node) { queue.push_back(node) }
-  }
-
-  Spares { queue, timeouts: Map() }
+  Spares { node_count, first_group: Set.of(group) }
 }
 
 pub fn Spares.on_answer(edit self, node: NodeId) { _ = @timeouts.swap_remove(node) }
@@ -30,8 +31,18 @@ pub fn Spares.on_timeout(edit self, awaited: [NodeId]) -> Swap? {
   for node in Set.of(awaited) { @timeouts.get_or_insert(node, 0) += 1 }
 
   failed = try awaited.first_where(node => @timeouts[node] >= timeouts_before_swap)
-  spare = try @queue.pop_front()
-  @queue.push_back(failed)
+  spare = try @take_spare()
+  @swapped_out.push_back(failed)
   _ = @timeouts.swap_remove(failed)
   Swap { failed, spare }
+}
+
+fn Spares.take_spare(edit self) -> NodeId? {
+  while @next_unused < @node_count {
+    node = @next_unused
+    @next_unused += 1
+    if not @first_group.has(node) { return node }
+  }
+
+  @swapped_out.pop_front()
 }
