@@ -8,6 +8,11 @@
   sure that an entry reaches its full number of copies afterward.
 - **Can the metadata store fail?** Here it's one reliable record with compare-and-set. Only the
   messages to and from it are lost, repeated and delayed.
+- **Should the counts have caps?** The spec gives no sizes, so any 32-bit count is accepted, and one
+  in the hundreds of millions can use up the memory. A cap would refuse it with exit code 2.
+- **Must a reader fence every stripe?** Here it must, so with `--acks 1`, one dead node in the last
+  group holds up the seal until it's back. Reads fence their nodes too, so a reader could safely
+  search sooner, and wait only for the nodes of the entries that it reads.
 
 ## Rules that must always hold
 1. An entry that the writer acknowledged is in the sealed log, even if it was acknowledged after the

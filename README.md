@@ -48,9 +48,14 @@ In this run, two readers find different ends, and all three accept the one that 
     tmp/sealog --entries 1 --readers 1 --trace    # every packet
     tmp/sealog --seed 2 --failures 4 --outage 1h  # too few nodes answer, so nobody seals
 
-It exits with 0 if the log was sealed, 1 if it wasn't, and 2 if an option is wrong. Everything is in
-memory, and a million entries take about 3 seconds and 400 MB. The counts have no cap but
-32 bits, so a huge `--nodes`, `--readers` or `--entries` can use up the machine's memory.
+It exits with 0 if the log was sealed, 1 if it wasn't, and 2 if an option is wrong. An unsealed run
+says how far its recovery got before `--patience` ran out. The runtime exits with 101 for a panic or
+lost output, 102 if it's refused memory, and 141 for a closed pipe.
+
+Everything is in memory, and a million entries take about 4 seconds and 400 MB. The counts have no
+cap but 32 bits, so a huge `--nodes`, `--readers`, `--entries` or `--failures` can use up the
+machine's memory. Time grows with the square of `--copies`, which shows once that's in the thousands.
+A run that's stuck simulates every retry, at about 0.1 seconds for each hour of `--patience`.
 
 ## How it works
 
@@ -102,17 +107,20 @@ One rule of the simulator is proved too: the writer never has more than 8 entrie
 - That the log does get sealed when enough nodes answer, and that nothing panics. Random runs check
   this. After every event, an independent audit of the disks and packets also checks each rule that
   NOTES.md says must always hold.
-- That fencing waits for every stripe, and when a silent node is swapped out. The rules above don't
-  depend on either.
+- That fencing waits for every stripe, and that a silent node is swapped out at its third timeout,
+  under any quorums. The rules above don't depend on either, and allow a writer that never swaps.
 - That what's printed is true. Tests read back the placement, the map, the totals, and the story's
   saves and accepted lengths, and compare them with the record, the disks and the readers. They do so
   on random runs, and on runs picked for rare endings, such as a reader's swap or an empty range. The
   rest of the story and the trace's words are checked on fixed cases, or as part of the faults below.
+  The reason that's given for an unsealed log is compared with the story.
 - That the faults are as promised: the shares of packets that are lost, slow and repeated, the length
   of an outage, that a crashed or stalled client does nothing, and that readers crash in every step
   of a recovery. The shares are measured on fixed seeds, to within four standard deviations.
 - The timing: an entry every 5 ms until the window is full, a retry every 25 ms, when the readers
   start, and when `--patience` ends a run.
+- That hundreds of swaps in a large group add little time, and that a reader needs no memory for the
+  spares that it doesn't use.
 
 ## What's checked at run time
 
