@@ -53,6 +53,13 @@ pub type Simulation {
   // The window of NOTES.md. It's written out, so that changing the constant breaks the claim.
   claim @cluster.writer.entries.size - @cluster.writer.acknowledged() <= 8
 
+  // Nothing that's over a cap is ever simulated. These are written out for the same reason.
+  claim @scenario.nodes <= 1_000_000 and @scenario.group <= 10_000 and @scenario.copies <= 100
+  claim @scenario.entries <= 1_000_000 and @scenario.failures <= 1_000_000
+  claim @scenario.readers <= 1000 and @scenario.patience <= 24h
+  claim @scenario.entries * @scenario.copies <= 10_000_000
+  claim if @scenario.map { @scenario.entries * @scenario.nodes <= 10_000_000 }
+
 pub fn Simulation.new(scenario: Scenario) -> Simulation {
   var agenda = Agenda<Event>(), rng = random.new(scenario.seed)
   agenda.add(0s, :next_entry)
