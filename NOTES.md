@@ -12,6 +12,8 @@
 5. A node that has answered a reader never takes another write from the writer.
 6. A copy that a node has stored is never lost or changed. A failed node only goes silent, and keeps
    its entries and its fence.
+7. A run that's over a cap is refused before anything is simulated, and no run is refused for a size
+   within the caps. README.md lists them.
 
 ## Other rules that a user would notice
 - The metadata store is one reliable record with compare-and-set. Only the messages to and from it

@@ -52,9 +52,22 @@ It exits with 0 if the log was sealed, 1 if it wasn't, and 2 if an option is wro
 says how far its recovery got before `--patience` ran out. The runtime exits with 101 for a panic or
 lost output, 102 if it's refused memory, and 141 for a closed pipe.
 
-Everything is in memory, and a million entries take about 4 seconds and 400 MB. The counts have no
-cap but 32 bits, so a huge `--nodes`, `--readers`, `--entries` or `--failures` can use up the
-machine's memory. Time grows with the square of `--copies`, which shows once that's in the thousands.
+### How large a run can be
+
+| What | At most |
+|-|-|
+| `--nodes`, `--entries`, `--failures` | 1000000 each |
+| `--group` | 10000 |
+| `--readers` | 1000 |
+| `--copies` | 100 |
+| `--patience` | 24h |
+| `--entries` times `--copies` | 10000000 |
+| `--entries` times `--nodes`, only with `--map` | 10000000 |
+
+A run that's over a cap is refused before it starts, with exit code 2 and a line that names the cap.
+The caps are on the options as given, so a stalled writer may still write past `--entries`.
+
+Everything is in memory, and a million entries take about 4 seconds and 400 MB.
 A run that's stuck simulates every retry, at about 0.1 seconds for each hour of `--patience`.
 
 ## How it works

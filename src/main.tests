@@ -96,7 +96,7 @@ test "options that make no sense are refused" with scenarios {
     ("--copies 5", "--copies can't be more than --group"),
     ("--nodes 3", "--group can't be more than --nodes"),
     ("--acks 0", "must be at least 1"),
-    ("--readers 0", "must be at least 1"),
+    ("--readers 0", "must be 1 to 1000"),
     ("--reader-crashes 3", "--reader-crashes must be less than --readers"),
     ("--loss 101", "must be 0 to 100"),
     ("--patience 0s", "must be more than 0s"),
@@ -106,6 +106,51 @@ test "options that make no sense are refused" with scenarios {
     result = run_command(arguments)
     expect result.exit_code == 2 and result.stdout == ""
     expect result.stderr.contains(message)
+  })
+}
+
+test "a run that's over a cap is refused in one line, which names the cap" with scenarios {
+  (arguments, message) = each(
+    ("--failures 4294967295", "--failures must be at most 1000000"),
+    ("--nodes 1000001", "--nodes must be 1 to 1000000"),
+    ("--entries 1000001", "--entries must be at most 1000000"),
+    ("--nodes 20000 --group 10001", "--group must be 1 to 10000"),
+    ("--readers 1001", "--readers must be 1 to 1000"),
+    ("--nodes 200 --group 200 --copies 101", "--copies must be 1 to 100"),
+    ("--loss 100 --patience 10000h", "--patience must be more than 0s and at most 24h"),
+    ("--patience 24h1us", "--patience must be more than 0s and at most 24h"),
+    (
+      "--entries 909091 --nodes 11 --group 11 --copies 11",
+      "--entries times --copies must be at most 10000000",
+    ),
+    (
+      "--nodes 100000 --entries 100000 --map",
+      "with --map, --entries times --nodes must be at most 10000000",
+    ),
+  )
+
+  with_tool(() => expect_refusal(arguments, message))
+}
+
+fn expect_refusal(arguments: Str, message: Str) {
+  expect run_command(arguments)
+    == CommandResult { exit_code: 2, stderr: "sealog: {message} (see --help)\n" }
+}
+
+test "--help gives each option's cap" with scenarios {
+  (option, range) = each(
+    ("--nodes", "1 to 1000000"),
+    ("--group", "1 to 10000"),
+    ("--copies", "1 to 100"),
+    ("--entries", "at most 1000000"),
+    ("--readers", "1 to 1000"),
+    ("--failures", "at most 1000000"),
+    ("--patience", "more than 0s and at most 24h"),
+  )
+
+  with_tool(() => {
+    help = run_command("--help").stdout
+    expect help.lines().any(line => line.words().first() == option and line.contains("({range})"))
   })
 }
 
