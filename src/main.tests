@@ -113,6 +113,7 @@ test "a run that's over a cap is refused in one line, which names the cap" with 
   (arguments, message) = each(
     ("--failures 4294967295", "--failures must be at most 1000000"),
     ("--nodes 1000001", "--nodes must be 1 to 1000000"),
+    ("--nodes 4294967296", "--nodes must be 1 to 1000000"),
     ("--entries 1000001", "--entries must be at most 1000000"),
     ("--nodes 20000 --group 10001", "--group must be 1 to 10000"),
     ("--readers 1001", "--readers must be 1 to 1000"),
