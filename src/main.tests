@@ -138,6 +138,44 @@ fn expect_refusal(arguments: Str, message: Str) {
     == CommandResult { exit_code: 2, stderr: "sealog: {message} (see --help)\n" }
 }
 
+// These end up past 32, 64 and 128 bits, and past what a Duration holds.
+fn long_numbers() -> List<Text> { List.filled_by(40, extra => "9".repeat(7 + extra)) }
+
+test "however far out a size is, the refusal gives the range that --help does" with scenarios {
+  option = each("nodes", "group", "copies", "entries", "readers", "failures", "patience")
+  sign = each("", "-")
+  unit = if option == "patience" { "h" } else { "" }
+  with_tool(() => {
+    help = run_command("--help").stdout
+    line = help.lines().first_where(line => line.starts_with("  --{option} ")) else panic("no help")
+    for number in long_numbers() {
+      result = run_command("--{option} {sign}{number}{unit}")
+      expect result.exit_code == 2 and result.stdout == "" and result.stderr.lines().size == 1
+      expect result.stderr.starts_with("sealog: --{option} ")
+      expect result.stderr.trim_suffix(" (see --help)\n").cut_text(" must be ").1 is some(range)
+        and line.contains("({range})")
+    }
+  })
+}
+
+test "a count that another option limits is never told a false limit" with scenarios {
+  (start, message) = each(
+    ("--acks ", "--acks can't be more than --copies"),
+    ("--acks -", "--acks must be at least 1"),
+    ("--reader-crashes ", "--reader-crashes must be less than --readers"),
+    ("--reader-crashes -", "--reader-crashes must be at least 0"),
+  )
+
+  with_tool(() => {
+    for number in long_numbers() {
+      expect_refusal(
+        start + number,
+        if number.to_int() is none { "{start.cut(' ').0} is out of range" } else { message },
+      )
+    }
+  })
+}
+
 test "--help gives each option's cap" with scenarios {
   (option, range) = each(
     ("--nodes", "1 to 1000000"),
