@@ -100,6 +100,8 @@ test "options that make no sense are refused" with scenarios {
     ("--reader-crashes 3", "--reader-crashes must be less than --readers"),
     ("--loss 101", "must be 0 to 100"),
     ("--patience 0s", "must be more than 0s"),
+    ("--patience soon", "--patience has to be a length of time, such as 250ms"),
+    ("--nodes many", "--nodes has to be an integer"),
   )
 
   with_tool(() => {
@@ -111,10 +113,10 @@ test "options that make no sense are refused" with scenarios {
 
 test "a run that's over a cap is refused in one line, which names the cap" with scenarios {
   (arguments, message) = each(
-    ("--failures 4294967295", "--failures must be at most 1000000"),
+    ("--failures 4294967295", "--failures must be 0 to 1000000"),
     ("--nodes 1000001", "--nodes must be 1 to 1000000"),
     ("--nodes 4294967296", "--nodes must be 1 to 1000000"),
-    ("--entries 1000001", "--entries must be at most 1000000"),
+    ("--entries 1000001", "--entries must be 0 to 1000000"),
     ("--nodes 20000 --group 10001", "--group must be 1 to 10000"),
     ("--readers 1001", "--readers must be 1 to 1000"),
     ("--nodes 200 --group 200 --copies 101", "--copies must be 1 to 100"),
@@ -181,9 +183,9 @@ test "--help gives each option's cap" with scenarios {
     ("--nodes", "1 to 1000000"),
     ("--group", "1 to 10000"),
     ("--copies", "1 to 100"),
-    ("--entries", "at most 1000000"),
+    ("--entries", "0 to 1000000"),
     ("--readers", "1 to 1000"),
-    ("--failures", "at most 1000000"),
+    ("--failures", "0 to 1000000"),
     ("--patience", "more than 0s and at most 24h"),
   )
 
