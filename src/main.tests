@@ -246,8 +246,38 @@ test "a run that ends before anything of note prints no story, and the rest is t
     with scenarios {
   with_tool(() => {
     scenario = printed_scenario(2794950462343110228)
-    expect run_command(arguments_for(scenario)).stdout.starts_with("\nPlacement, ")
+    expect run_command(arguments_for(scenario)).stdout.starts_with("Placement, ")
     check_printout(scenario)
+  })
+}
+
+test "a run with no story starts with the map or the placement, even at its caps" with scenarios {
+  map = """
+    Copies on each node (w from the writer, r restored by a reader):
+      entry  0 1 2 3 4 5 6 7 8 9
+          0  . . . . . . . . . .  not acknowledged
+          1  . . . . . . . . . .  not acknowledged
+          2  . . . . . . . . . .  not acknowledged
+          3  . . . . . . . . . .  not acknowledged
+          4  . . . . . . . . . .  not acknowledged
+          5  . . . . . . . . . .  not acknowledged
+          6  . . . . . . . . . .  not acknowledged
+          7  . . . . . . . . . .  not acknowledged
+    """
+  summary = """
+    Placement, from version 0 of the record:
+      entries from 0  nodes 0 1 2 3
+
+    Writer: 8 written, 0 acknowledged
+    Reader 0: saw no seal
+    Not sealed: the run ended before any reader marked the record as recovering
+    """
+  quiet = "--entries 1000000 --loss 100 --failures 0 --patience 500ms --readers 1"
+  with_tool(() => {
+    expect run_command("{quiet} --nodes 1000000")
+      == CommandResult { exit_code: 1, stdout: "{summary}\n" }
+    expect run_command("{quiet} --nodes 10 --map")
+      == CommandResult { exit_code: 1, stdout: "{map}\n\n{summary}\n" }
   })
 }
 
