@@ -281,6 +281,21 @@ test "a run with no story starts with the map or the placement, even at its caps
   })
 }
 
+test "an empty line only parts two blocks, and a trace alone is a story" (seed: u64)
+    with scenarios {
+  scenario = Scenario { ..random_scenario(seed), patience: Duration.from_ms(Int(1 + seed % 30)) }
+  trace = each("", " --trace")
+  map = each("", " --map")
+  with_tool(() => {
+    lines = run_command(arguments_for(scenario) + trace + map).stdout.lines()
+    expect not lines[0].is_empty()
+    for at in 1..lines.size {
+      starts_block = lines[at].words().first() is some("Copies" | "Placement," | "Writer:")
+      expect lines[at - 1].is_empty() == starts_block
+    }
+  })
+}
+
 type Ending =
   | swap_by_writer
   | swap_by_reader

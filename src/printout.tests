@@ -17,13 +17,15 @@ pub type Printout {
 }
 
 pub fn Printout.new(stdout: Str) -> Printout {
-  // An empty line ends each block. The story has no lines if the run ended before anything of note.
+  // An empty line parts two blocks. There's no story if the run ended before anything of note.
   var blocks: List<List<Text>> = [[]]
   for line in stdout.lines() {
     if line.is_empty() { blocks.push([]) } else { blocks[blocks.size - 1].push("{line}") }
   }
 
-  [story, map, placement, totals] = blocks else panic("a run with --map prints four blocks")
+  expect blocks.all(block => not block.is_empty())
+  if stdout.starts_with("Copies ") { blocks.insert(0, []) }
+  [story, map, placement, totals] = blocks else panic("three blocks follow the story, with --map")
   Printout {
     story: story.map(line => "{line.cut_text(" ms  ").1 else panic("a line has a time")}"),
     rows: read_rows(map[1], map[2..]),
