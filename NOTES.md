@@ -39,3 +39,5 @@
 - For `--patience`, progress is an entry acknowledged, or a reader starting to fence, starting on an
   entry, or finding the end.
 - A crashed reader doesn't come back, so at least one reader has to be left.
+- An empty line parts the story from the rest. A run with no story starts with the map or the
+  placement. Trace lines count as story.

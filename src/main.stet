@@ -9,12 +9,15 @@ import ./simulation { Simulation }
 
 fn main() -> u8 {
   scenario = cli.read<Scenario>("sealog") catch e { return cli.report(with_range(e)) }
-  var simulation = Simulation(scenario)
+  var simulation = Simulation(scenario), has_story = false
   while simulation.step() {
-    for line in simulation.take_story() { Console.print(line) }
+    for line in simulation.take_story() {
+      Console.print(line)
+      has_story = true
+    }
   }
 
-  Console.print("")
+  if has_story { Console.print("") }
   if scenario.map { Console.print(report.copy_map(simulation.cluster)) }
   Console.print(report.summary(simulation.cluster).trim_end())
   if simulation.cluster.store.record.seal() is none { 1 } else { 0 }
