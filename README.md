@@ -82,6 +82,11 @@ the record before it acknowledges anything more. A reader then does four things:
    entry that more than `copies - acks` nodes deny having. A read fences its node too.
 4. It proposes a seal by compare-and-set, and accepts whichever seal the store took.
 
+A reader fences every stripe before it searches. With `--acks 1`, any one node could acknowledge an
+entry, so that takes an answer from every node of the last group. One node that's down holds up the
+seal until it's back, and if `--patience` runs out first, the log stays unsealed. To see it, try
+`--acks 1 --failures 1 --outage 1h`.
+
 The rules for each role are in src/storage.stet, src/metadata.stet, src/writer.stet and
 src/reader.stet. src/cluster.stet connects them, and src/simulation.stet chooses what happens when.
 

@@ -208,6 +208,13 @@ fn time_of(steps: [Step], line: Str) -> Duration? {
   steps.first_where(step => step.story.has("{line}"))?.at
 }
 
+test "with --acks 1, no reader searches until a dead node of the last group is back" {
+  story = history(Scenario { acks: 1, failures: 1, outage: 2s }).flat_map(step => step.story)
+  expect story.find_where(line => line.ends_with(" comes back")) is some(back)
+    and story.find_where(line => line.contains(" searches ")) is some(first_search)
+    and back < first_search
+}
+
 test "a node of the group goes down for exactly --outage, and is deaf just for that long" (
   seed: u64,
 ) {
