@@ -41,6 +41,17 @@ expect_sound_seal
 expect_exit 0 --nodes 10000 --group 10000
 expect_sound_seal
 
+# With the one above, these reach every cap.
+expect_exit 0 --nodes 1000000 --readers 1000
+expect_sound_seal
+expect_exit 0 --nodes 100 --group 100 --copies 100
+expect_sound_seal
+expect_exit 0 --failures 1000000
+expect_sound_seal
+expect_exit 0 --entries 1000000 --nodes 10 --group 10 --copies 10 --map
+expect_sound_seal
+expect_exit 1 --loss 100 --patience 24h
+
 expect_exit 1 --loss 100
 expect_exit 2 --acks 4
 expect_exit 0 --help
