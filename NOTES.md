@@ -18,7 +18,8 @@
 ## Other rules that a user would notice
 - The metadata store is one reliable record with compare-and-set. Only the messages to and from it
   are lost, repeated and delayed.
-- A reader fences every stripe of the last group before it searches, even where that holds up the seal.
+- A reader fences every stripe of the last group before it searches, even where that holds up the
+  seal.
 - An entry that was never acknowledged may end up in the sealed log or not. Copies past the end stay
   on their nodes, and are no part of the log.
 - The writer never seals its own log, and stops for good at the first sign of a reader.

@@ -67,8 +67,18 @@ lost output, 102 if it's refused memory, and 141 for a closed pipe.
 A run that's over a cap is refused before it starts, with exit code 2 and a line that names the cap.
 The caps are on the options as given, so a stalled writer may still write past `--entries`.
 
-Everything is in memory, and a million entries take about 4 seconds and 400 MB.
-A run that's stuck simulates every retry, at about 0.1 seconds for each hour of `--patience`.
+Everything is in memory, and a million entries take about 3 seconds and 400 MB. At the cap on
+`--entries` times `--copies`, it's 10 to 15 seconds and up to 1.5 GB. A run that's stuck simulates
+every retry, at about 0.1 seconds for each hour of `--patience`.
+
+Some mixes are costly though they're within the caps:
+
+- **Many readers with a large group.** `--nodes 10000 --group 10000 --readers 1000` takes about 50
+  seconds and 1.2 GB.
+- **Many readers with a long patience.** `--loss 100 --readers 1000` takes about 40 seconds for each
+  hour of `--patience`.
+- **A long run in a large group under heavy loss.** `--nodes 20000 --group 10000 --entries 100000
+  --loss 30` takes about 10 seconds and 2.4 GB, and a million entries can use up the machine's memory.
 
 ## How it works
 
@@ -109,7 +119,9 @@ src/writer.stet.
 - The writer never proposes a seal. Once it hears a refusal, or sees a record that isn't open, it
   sends and acknowledges nothing more.
 
-One rule of the simulator is proved too: the writer never has more than 8 entries unacknowledged.
+Two rules of the simulator are proved too, in src/simulation.stet. The writer never has more than 8
+entries unacknowledged, and options that have passed their checks are within every cap, so nothing
+larger is simulated.
 
 ### Where the proofs stop
 
@@ -118,7 +130,7 @@ One rule of the simulator is proved too: the writer never has more than 8 entrie
 - They say that nothing wrong happens, and not that anything gets done. A cluster that never sealed
   its log would keep them all.
 - They don't rule out a panic, which would end the run.
-- They end at the cluster's state, and don't cover the options or what's printed.
+- They end at the cluster's state, and don't cover how options are read or what's printed.
 
 ## What's only tested
 
@@ -132,6 +144,9 @@ One rule of the simulator is proved too: the writer never has more than 8 entrie
   on random runs, and on runs picked for rare endings, such as a reader's swap or an empty range. The
   rest of the story and the trace's words are checked on fixed cases, or as part of the faults below.
   The reason that's given for an unsealed log is compared with the story.
+- That no run is refused for a size within the caps, and that a refusal and `--help` name the right
+  cap. Tests draw sizes at, below and just over each cap, and run the built program at each one.
+- That an empty line only ever parts two blocks of the output.
 - That the faults are as promised: the shares of packets that are lost, slow and repeated, the length
   of an outage, that a crashed or stalled client does nothing, and that readers crash in every step
   of a recovery. The shares are measured on fixed seeds, to within four standard deviations.
@@ -142,6 +157,6 @@ One rule of the simulator is proved too: the writer never has more than 8 entrie
 
 ## What's checked at run time
 
-- The options are checked before the run starts, and wrong ones exit with 2.
+- The options are checked before the run starts, and those that are wrong or over a cap exit with 2.
 - A few conditions inside the program are left as guards, such as that a spare isn't already in the
   group that it joins. If one failed, the run would stop with a panic.

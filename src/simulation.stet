@@ -53,7 +53,8 @@ pub type Simulation {
   // The window of NOTES.md. It's written out, so that changing the constant breaks the claim.
   claim @cluster.writer.entries.size - @cluster.writer.acknowledged() <= 8
 
-  // Nothing that's over a cap is ever simulated. These are written out for the same reason.
+  // Nothing that's over a cap is ever simulated. Scenario's types see to that, and these are
+  // written out so that loosening one of those types breaks a claim.
   claim @scenario.nodes <= 1_000_000 and @scenario.group <= 10_000 and @scenario.copies <= 100
   claim @scenario.entries <= 1_000_000 and @scenario.failures <= 1_000_000
   claim @scenario.readers <= 1000 and @scenario.patience <= 24h
