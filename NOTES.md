@@ -4,16 +4,22 @@
 1. An entry that the writer acknowledged is in the sealed log, even if it was acknowledged after the
    seal.
 2. The sealed log has no holes: each of its entries is on at least `--acks` of the nodes that the
-   record names for it, exactly as it was written. It may never reach all `--copies` of them.
+   record names for it, exactly as it was written. That holds wherever a repair stops. Without
+   a repair, it may never reach all `--copies` of them.
 3. A timeout never counts as proof that an entry is absent. If too few nodes answer, the log stays
    unsealed.
-4. All readers agree on the last entry, however many recover at once, and a sealed record never
-   changes.
-5. A node that has answered a reader never takes another write from the writer.
+4. All readers agree on the last entry, however many recover at once. Only the repairer changes a
+   sealed record, and only the groups of its ranges: never its length, its sealer or where a range
+   starts.
+5. A node that has answered a reader or the repairer never takes another write from the writer.
 6. A copy that a node has stored is never lost or changed. A failed node only goes silent, and keeps
    its entries and its fence.
 7. A run that's over a cap is refused before anything is simulated, and no run is refused for a size
    within the caps. README.md lists them.
+8. The repairer puts a node in the record only once that node holds every entry that it's named for
+   there.
+9. The repairer reads an entry only from a node that the record names for it, and never copies one
+   that's past the end.
 
 ## Other rules that a user would notice
 - The metadata store is one reliable record with compare-and-set. Only the messages to and from it
@@ -42,3 +48,18 @@
 - A crashed reader doesn't come back, so at least one reader has to be left.
 - An empty line parts the story from the rest. A run with no story starts with the map or the
   placement. Trace lines count as story.
+- If `--patience` ends a sealed run, the repair starts at that moment. The writer and the readers do
+  nothing more, and their packets that were on their way never arrive.
+- The repairer takes no copy on trust, so it waits for a silent node that holds all its entries, too.
+- It sends a node only a fence until that node answers, and again while it's lost. Any other node is
+  asked about at most 64 entries at a time.
+- It finds nodes lost, picks spares and proposes a move at its 25 ms timeouts, one range at a time. So
+  a node is lost up to 50 ms after `--lost-after`, and never sooner.
+- A spare isn't asked until it's picked, so a dead one can take another `--lost-after` to be lost.
+- The repairer still needs a lost node that's named for an entry, or that a range would take as a
+  spare if it answered. While there is one, only `--patience` ends the repair.
+- A lost node that answers keeps its place, unless the move has been proposed already.
+- A spare is given the entries that can be read, even if their range can't move. Copies stay on a
+  spare that's never used, and the map shows them.
+- A range can move more than once. If it ends on its group at the seal, it gets no "moved from" line.
+- A `--lost-after` that's out of range is refused even without `--repair`.
