@@ -42,23 +42,33 @@ pub fn Layout.new(quorums: Quorums) -> Layout {
 // The last segment, which has no end until the log is sealed.
 pub fn Layout.current(self) -> read Segment { @segments[@segments.size - 1] }
 
+// The position of the segment that holds an entry.
+pub fn Layout.range_of(self, entry: EntryId) -> Size {
+  claim result < @segments.size and @segments[result].first <= entry
+  claim every at in result + 1..@segments.size { @segments[at].first > entry }
+
+  // Until the log is sealed, nearly every entry that's asked about is in the last one.
+  if @current().first <= entry { return @segments.size - 1 }
+  @segments.partition_point(segment => segment.first <= entry) - 1
+}
+
 pub fn Layout.segment_of(self, entry: EntryId) -> read Segment {
   claim @segments.has(result) and result.first <= entry
   claim every other in @segments { other.first <= result.first or other.first > entry }
 
-  @segments.last_where(segment => segment.first <= entry) else panic("a segment starts at 0")
+  @segments[@range_of(entry)]
 }
 
-// The nodes that an entry is sent to. Each entry starts one place further round its group.
+// Where a range ends, in a log that's sealed at `length`.
+pub fn Layout.end_of(self, range: Size, length: Size) -> EntryId {
+  @segments.get(range + 1)?.first else length
+}
+
+// The nodes that an entry is sent to.
 pub fn Layout.stripe(self, entry: EntryId) -> List<NodeId> {
   claim result == @nodes_for(entry)
 
-  group = @segment_of(entry).group
-  start = entry % group.size
-  List.filled_by(@quorums.copies, offset => {
-    place = start + offset
-    group[if place < group.size { place } else { place - group.size }]
-  })
+  stripe_of(@segment_of(entry).group, @quorums.copies, entry)
 }
 
 // `stripe`, for claims.
@@ -67,9 +77,28 @@ pub spec fn Layout.nodes_for(self, entry: EntryId) -> [NodeId] {
 
   claim result.size == @quorums.copies and are_distinct(result)
 
-  group = @segment_of(entry).group
+  nodes_in(@segment_of(entry).group, @quorums.copies, entry)
+}
+
+// Each entry starts one place further round its group.
+pub fn stripe_of(group: [NodeId], copies: Size, entry: EntryId) -> List<NodeId> {
+  require 1 <= copies <= group.size
+  claim result == nodes_in(group, copies, entry)
+
   start = entry % group.size
-  (group + group)[start..start + @quorums.copies]
+  List.filled_by(copies, offset => {
+    place = start + offset
+    group[if place < group.size { place } else { place - group.size }]
+  })
+}
+
+// `stripe_of`, for claims.
+pub spec fn nodes_in(group: [NodeId], copies: Size, entry: EntryId) -> [NodeId] {
+  require 1 <= copies <= group.size
+  claim result.size == copies
+
+  start = entry % group.size
+  (group + group)[start..start + copies]
 }
 
 // Both layouts put every entry before `end` on the same nodes.
@@ -91,5 +120,15 @@ pub fn Layout.swapped(self, swap: Swap, first: EntryId) -> Layout {
   var segments = copy @segments.value
   if @current().first == first { _ = segments.pop() }  // That segment would hold nothing.
   segments.push(Frozen.of(Segment { first, group }))
+  Layout { quorums: @quorums, segments: Frozen.of(segments) }
+}
+
+// Gives a whole range to another group.
+pub fn Layout.regrouped(self, range: Size, group: [NodeId]) -> Layout {
+  require range < @segments.size, group.size == @quorums.group_size
+  proved require are_distinct(group)
+
+  var segments = copy @segments.value
+  segments[range] = Frozen.of(Segment { first: segments[range].first, group })
   Layout { quorums: @quorums, segments: Frozen.of(segments) }
 }
