@@ -125,6 +125,7 @@ fn Audit.changed_disk(self, cluster: Cluster, sent: [Packet]) -> Text? {
         :reader => sent.any(packet => {
           packet is :reply(:reader(_), reply) and reply == :node(id, :restored(entry))
         })
+        :repairer => false
       }
 
       if not has_receipt { return "node {id} stored entry {entry} without a receipt" }

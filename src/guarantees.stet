@@ -118,7 +118,7 @@ spec fn keeps_the_writer_out(before: [Node], after: [Node]) -> Bool {
   after.size == before.size and every id, node in before {
     not node.is_fenced
       or (after[id].is_fenced and every entry, stored in after[id].entries {
-        node.entries.has(entry) or stored.source == :reader
+        node.entries.has(entry) or stored.source != :writer
       })
   }
 }

@@ -77,6 +77,7 @@ fn node_request(request: storage.Request) -> Text {
     :fence => "fence"
     :read(entry) => "read {entry}"
     :restore(entry, _) => "restore {entry}"
+    :copy(entry, _) => "copy {entry}"
   }
 }
 
@@ -88,5 +89,6 @@ fn node_reply(reply: storage.Reply) -> Text {
     :found(entry, _) => "found {entry}"
     :absent(entry) => "absent {entry}"
     :restored(entry) => "restored {entry}"
+    :copied(entry) => "copied {entry}"
   }
 }

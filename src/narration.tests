@@ -7,6 +7,7 @@ test "the trace has its own words for each request to a node" {
     (:fence, "fence"),
     (:read(7), "read 7"),
     (:restore(7, "x"), "restore 7"),
+    (:copy(7, "x"), "copy 7"),
   )
 
   expect describe(:request(:reader(1), :node(2, request))) == "reader 1 -> node 2: {words}"
@@ -20,6 +21,7 @@ test "the trace has its own words for each reply from a node" {
     (:found(7, "x"), "found 7"),
     (:absent(7), "absent 7"),
     (:restored(7), "restored 7"),
+    (:copied(7), "copied 7"),
   )
 
   expect describe(:reply(:writer, :node(2, reply))) == "node 2 -> writer: {words}"

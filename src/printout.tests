@@ -103,6 +103,7 @@ fn Printout.expect_true_map(self, cluster: Cluster) {
       none => u8('.')
       some(:writer) => u8('w')
       some(:reader) => u8('r')
+      some(:repairer) => u8('c')
     })
 
     is_in_log = entry < (sealed_length(cluster) else @rows.size)

@@ -87,5 +87,6 @@ fn mark(node: Node, entry: EntryId) -> Str {
   match stored.source {
     :writer => "w"
     :reader => "r"
+    :repairer => "c"
   }
 }

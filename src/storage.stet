@@ -5,20 +5,27 @@ import ./layout { EntryId }
 pub type Request =
   // From the writer. `acknowledged` is how many entries it had acknowledged when it sent this one.
   | append(entry: EntryId, payload: Text, acknowledged: Size)
-  // The rest are from readers. Each of them fences the node, since a `fence` may have been lost.
+  // The rest are from readers or the repairer. Each of them fences the node, since a `fence` may
+  // have been lost.
   | fence
   | read(entry: EntryId)
   | restore(entry: EntryId, payload: Text)
+  | copy(entry: EntryId, payload: Text)  // The repairer's `restore`.
 
 pub spec fn Request.carries(self, entry: EntryId, payload: Text) -> Bool {
   match self {
-    :append(sent, text, _) | :restore(sent, text) => sent == entry and text == payload
+    :append(sent, text, _) | :restore(sent, text) | :copy(sent, text) =>
+      sent == entry and text == payload
     :fence | :read(_) => false
   }
 }
 
 pub spec fn Request.source(self) -> Source {
-  if self is :append(_, _, _) { :writer } else { :reader }
+  match self {
+    :append(_, _, _) => :writer
+    :fence | :read(_) | :restore(_, _) => :reader
+    :copy(_, _) => :repairer
+  }
 }
 
 pub type Reply =
@@ -28,8 +35,9 @@ pub type Reply =
   | found(entry: EntryId, payload: Text)
   | absent(entry: EntryId)
   | restored(entry: EntryId)
+  | copied(entry: EntryId)
 
-pub type Source = writer | reader
+pub type Source = writer | reader | repairer
 pub data Stored { payload: Text, source: Source }
 
 pub type Node {
@@ -60,7 +68,7 @@ pub spec fn Node.bears_out(self, reply: Reply) -> Bool {
     :fenced(acknowledged) => @is_fenced and acknowledged <= @acknowledged
     :found(entry, payload) => @entries.get(entry) is some(stored) and stored.payload == payload
     :absent(entry) => @has_shut_out(entry)
-    :restored(entry) => @entries.has(entry)
+    :restored(entry) | :copied(entry) => @entries.has(entry)
   }
 }
 
@@ -70,7 +78,7 @@ pub fn Node.handle(edit self, request: Request) -> Reply {
     if (old self).bears_out(reply) { @bears_out(reply) }
   }
 
-  // Whatever a reader asks, the node refuses the writer from then on.
+  // Whatever anyone else asks, the node refuses the writer from then on.
   claim @is_fenced == (old @is_fenced or request is not :append(_, _, _))
   claim if request is :append(entry, _, _) {
     if old @is_fenced {
@@ -113,6 +121,11 @@ pub fn Node.handle(edit self, request: Request) -> Reply {
       @is_fenced = true
       keep(edit @entries, entry, Stored { payload, source: :reader })
       :restored(entry)
+    }
+    :copy(entry, payload) => {
+      @is_fenced = true
+      keep(edit @entries, entry, Stored { payload, source: :repairer })
+      :copied(entry)
     }
   }
 }

@@ -111,7 +111,7 @@ spec fn World.allows_request(self, request: Request) -> Bool {
   match request {
     :node(_, :append(entry, payload, acknowledged)) =>
       @writer.wrote(entry, payload) and acknowledged <= @writer.acknowledged()
-    :node(_, :restore(entry, payload)) => @writer.wrote(entry, payload)
+    :node(_, :restore(entry, payload) | :copy(entry, payload)) => @writer.wrote(entry, payload)
     :store(:replace(record)) => @may_propose(record)
     :node(_, :fence | :read(_)) | :store(:fetch) => true
   }
