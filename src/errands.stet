@@ -1,0 +1,49 @@
+// The entries that the repairer still has to ask each node about. Each node has its own queue, so a
+// silent one holds up no other.
+import ./layout { EntryId, NodeId }
+
+// A node is asked about this many entries at once, which also limits what a timeout repeats.
+const window = 64
+
+type Queue { waiting: Deque<EntryId> = Deque(), asked: Set<EntryId> = Set() }
+
+pub type Errands { queues: Map<NodeId, Queue> = Map() }
+
+pub fn Errands.new() -> Errands { Errands {} }
+
+pub fn Errands.is_empty(self) -> Bool { @queues.is_empty() }
+pub fn Errands.nodes(self) -> List<NodeId> { @queues.keys() }
+
+pub fn Errands.add(edit self, node: NodeId, entry: EntryId) {
+  @queues.get_or_insert(node, Queue {}).waiting.push_back(entry)
+}
+
+// The next entry to ask a node about, if its window has room. The entry stays in the window until
+// it's finished or put back. A node with nothing left is taken off the list.
+pub fn Errands.next(edit self, node: NodeId) -> EntryId? {
+  edit queue = @queues.get(node) else return none
+  while queue.asked.size < window and queue.waiting.pop_front() is some(entry) {
+    if queue.asked.add(entry) { return entry }
+  }
+
+  if queue.asked.is_empty() { _ = @queues.swap_remove(node) }
+  none
+}
+
+pub fn Errands.finish(edit self, node: NodeId, entry: EntryId) {
+  if edit @queues.get(node) is some(queue) { _ = queue.asked.swap_remove(entry) }
+}
+
+// If the entry is in the node's window, it's the next to be asked about.
+pub fn Errands.put_back(edit self, node: NodeId, entry: EntryId) {
+  if edit @queues.get(node) is some(queue) and queue.asked.swap_remove(entry) {
+    queue.waiting.push_front(entry)
+  }
+}
+
+pub fn Errands.put_all_back(edit self) {
+  for _, edit queue in @queues {
+    for entry in queue.asked { queue.waiting.push_front(entry) }
+    queue.asked.clear()
+  }
+}

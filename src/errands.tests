@@ -1,0 +1,39 @@
+fn Errands.fill_window(edit self, node: NodeId) -> List<EntryId> {
+  var entries = List<EntryId>()
+  while @next(node) is some(entry) { entries.push(entry) }
+  entries
+}
+
+fn hundred_errands() -> Errands {
+  var errands = Errands()
+  for entry in 0..100 { errands.add(0, entry) }
+  errands
+}
+
+test "a node is asked about 64 entries at a time, and holds up no other" {
+  var errands = hundred_errands()
+  errands.add(1, 7)
+  expect errands.fill_window(0) == List.filled_by(64, entry => EntryId(entry))
+  expect errands.fill_window(1) == [7]
+  errands.finish(0, 3)
+  expect errands.fill_window(0) == [64]
+}
+
+test "what's put back comes before what's waiting" {
+  var errands = hundred_errands()
+  first = errands.fill_window(0)
+  errands.put_back(0, 9)
+  errands.put_back(0, 200)
+  expect errands.fill_window(0) == [9]
+  errands.put_all_back()
+  expect errands.fill_window(0).sorted() == first
+}
+
+test "an entry is in the window only once, and a node is listed until its last is finished" {
+  var errands = Errands()
+  errands.add(2, 5)
+  errands.add(2, 5)
+  expect errands.fill_window(2) == [5] and errands.nodes() == [2]
+  errands.finish(2, 5)
+  expect errands.next(2) is none and errands.is_empty()
+}
