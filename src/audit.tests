@@ -54,7 +54,7 @@ pub type Audit {
 
   // Where the writer last said that it would send its entries.
   writer_layout: Layout,
-  have_answered_a_reader: Set<NodeId> = Set(),
+  have_answered_a_reader: Set<NodeId> = Set(),  // or the repairer
   denials: Set<Denial> = Set(),
 }
 
@@ -73,6 +73,7 @@ pub fn Audit.broken_rule(edit self, cluster: Cluster) -> Text? {
     else @late_write(sent)
     else @changed_disk(cluster, sent)
     else @unfounded_end(cluster)
+    else stray_request(cluster, sent)
     else broken_rule(cluster)
   @remember(cluster, sent)
   broken
@@ -84,9 +85,11 @@ fn Audit.remember(edit self, cluster: Cluster, sent: [Packet]) {
   @packets_seen = cluster.network.sent
   if @record.state == :open { @writer_layout = @record.layout }
   for packet in sent {
-    :reply(:reader(reader), :node(node, reply)) = packet else continue
-    @have_answered_a_reader.add(node)
-    if reply is :absent(entry) { @denials.add(Denial { reader, node, entry }) }
+    :reply(client, :node(node, reply)) = packet else continue
+    if client != :writer { @have_answered_a_reader.add(node) }
+    if client is :reader(reader) and reply is :absent(entry) {
+      @denials.add(Denial { reader, node, entry })
+    }
   }
 }
 
@@ -125,7 +128,7 @@ fn Audit.changed_disk(self, cluster: Cluster, sent: [Packet]) -> Text? {
         :reader => sent.any(packet => {
           packet is :reply(:reader(_), reply) and reply == :node(id, :restored(entry))
         })
-        :repairer => false
+        :repairer => sent.has(:reply(:repairer, :node(id, :copied(entry))))
       }
 
       if not has_receipt { return "node {id} stored entry {entry} without a receipt" }
@@ -157,4 +160,30 @@ fn Audit.unfounded_end(self, cluster: Cluster) -> Text? {
   }
 
   none
+}
+
+// The repairer reads only where the record says to, and copies only entries of the sealed log.
+fn stray_request(cluster: Cluster, sent: [Packet]) -> Text? {
+  record = cluster.store.record
+  for packet in sent {
+    :request(:repairer, :node(node, request)) = packet else continue
+    :sealed(seal) = record.state else return "the repairer began before the seal"
+    if request is :read(entry) and not nodes_named(record.layout, entry).has(node) {
+      return "the repairer read entry {entry} from node {node}, which isn't named for it"
+    }
+
+    if request is :copy(entry, _) and entry >= seal.length {
+      return "the repairer copied entry {entry}, which is past the end"
+    }
+  }
+
+  none
+}
+
+pub fn has_every_copy(cluster: Cluster) -> Bool {
+  record = cluster.store.record
+  :sealed(seal) = record.state else return false
+  List
+    .filled_by(seal.length, entry => count_copies(cluster, record.layout, entry))
+    .all(count => count == record.layout.quorums.copies)
 }

@@ -1,4 +1,4 @@
-// Connects the nodes, the store, the writer and the readers. Each method is one thing that can
+// Connects the nodes, the store and their clients. Each method is one thing that can
 // happen, and the caller chooses their order. A crash needs no method, since it only means that
 // nothing is delivered to someone.
 part guarantees, proofs/cluster
@@ -8,6 +8,7 @@ import ./messages { Reply, Request }
 import ./metadata { Record, Seal, Store }
 import ./network { Client, Network, Packet, PacketId }
 import ./reader { Reader }
+import ./repairer { Repairer }
 import ./replication { Receipt, has_quorum }
 import ./search { Search }
 import ./storage { Node }
@@ -18,6 +19,7 @@ pub type Cluster {
   pub readonly store: Store,
   pub readonly writer: Writer,
   pub readonly readers: List<Reader>,
+  pub readonly repairer: Repairer,
   pub readonly network: Network,
 
   // The record as the writer left it, before any reader changed it.
@@ -49,6 +51,7 @@ pub fn Cluster.new(quorums: Quorums, node_count: Size, reader_count: Size) -> Cl
     store,
     writer,
     readers,
+    repairer: Repairer(),
     network: Network(),
     last_open: proof_only(store.record),
   }
@@ -65,6 +68,7 @@ pub fn Cluster.time_out(edit self, client: Client) {
   requests = match client {
     :writer => @writer.on_timeout()
     :reader(id) => @readers[id].on_timeout()
+    :repairer => @repairer.on_timeout()
   }
 
   @network.send_requests(client, requests)
@@ -105,6 +109,7 @@ fn Cluster.answer(edit self, client: Client, reply: Reply) {
   requests = match client {
     :writer => @writer.on_reply(reply)
     :reader(id) => @readers[id].on_reply(reply)
+    :repairer => @repairer.on_reply(reply)
   }
 
   @network.send_requests(client, requests)

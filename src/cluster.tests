@@ -1,5 +1,5 @@
 import random
-import ./audit { Audit, broken_rule }
+import ./audit { Audit, broken_rule, has_every_copy }
 import ./layout { NodeId }
 import ./metadata { Seal }
 import ./network { Packet }
@@ -143,14 +143,26 @@ fn Cluster.take_random_step(edit self, edit rng: random.Rng, may_recover: Bool) 
   }
 }
 
+fn random_cluster(edit rng: random.Rng) -> Cluster {
+  group_size = rng.between(1, 4)
+  copies = rng.between(1, group_size)
+  quorums = Quorums { group_size, copies, acks: rng.between(1, copies) }
+  Cluster(quorums, group_size + rng.below(3), 3)
+}
+
+fn Cluster.deliver_all(edit self, edit audit: Audit) {
+  while @network.packets.keys().min() is some(id) {
+    @deliver(id)
+    @discard(id)
+    expect audit.broken_rule(self) is none
+  }
+}
+
 test "the rules hold in any order of events, and the log is sealed once the faults stop" (
   seed: u64,
 ) {
   var rng = random.new(seed)
-  group_size = rng.between(1, 4)
-  copies = rng.between(1, group_size)
-  quorums = Quorums { group_size, copies, acks: rng.between(1, copies) }
-  var cluster = Cluster(quorums, group_size + rng.below(3), 3)
+  var cluster = random_cluster(edit rng)
   var audit = Audit(cluster)
   recovery_starts = rng.below(300)
   for step in 0..recovery_starts + rng.below(300) {
@@ -159,13 +171,35 @@ test "the rules hold in any order of events, and the log is sealed once the faul
   }
 
   for id in 0..3 { cluster.time_out(:reader(id)) }
-  while cluster.network.packets.keys().min() is some(id) {
-    cluster.deliver(id)
-    cluster.discard(id)
+  cluster.deliver_all(edit audit)
+  expect cluster.readers.all(reader => reader.seal is not none)
+}
+
+// The simulator only starts the repairer once the others have stopped, but no rule depends on that.
+test "the rules hold with everyone acting at once, and the repair ends once the faults stop" (
+  seed: u64,
+) {
+  var rng = random.new(seed)
+  var cluster = random_cluster(edit rng)
+  var audit = Audit(cluster)
+  recovery_starts = rng.below(300)
+  for step in 0..recovery_starts + rng.below(900) {
+    if rng.below(30) == 0 {
+      cluster.time_out(:repairer)
+    } else {
+      cluster.take_random_step(edit rng, step >= recovery_starts)
+    }
+
     expect audit.broken_rule(cluster) is none
   }
 
-  expect cluster.readers.all(reader => reader.seal is not none)
+  cluster.time_out(:reader(0))
+  for _ in 0..10 {
+    cluster.deliver_all(edit audit)
+    cluster.time_out(:repairer)
+  }
+
+  expect cluster.repairer.is_finished() and has_every_copy(cluster)
 }
 
 // No cluster breaks a rule, so these tests show the audit two states from different histories.

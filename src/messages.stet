@@ -1,4 +1,4 @@
-// What the writer and the readers send and receive. They never talk to each other.
+// What the writer, the readers and the repairer send and receive. They never talk to each other.
 import ./layout { NodeId }
 import ./metadata
 import ./storage

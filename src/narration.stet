@@ -7,7 +7,11 @@ import ./report { node_list }
 import ./storage
 
 pub fn name(client: Client) -> Text {
-  if client is :reader(id) { "reader {id}" } else { "writer" }
+  match client {
+    :writer => "writer"
+    :reader(id) => "reader {id}"
+    :repairer => "repairer"
+  }
 }
 
 pub fn record_change(record: Record) -> Text {
@@ -30,8 +34,11 @@ pub type Status =
   | accepted(length: Size)
 
 pub fn status(cluster: Cluster, client: Client) -> Status? {
-  if client is :reader(id) { return reader_status(cluster.readers[id]) }
-  if cluster.writer.is_fenced { :fenced_out(cluster.writer.acknowledged()) } else { none }
+  match client {
+    :writer if cluster.writer.is_fenced => :fenced_out(cluster.writer.acknowledged())
+    :reader(id) => reader_status(cluster.readers[id])
+    :writer | :repairer => none
+  }
 }
 
 fn reader_status(reader: Reader) -> Status? {

@@ -3,7 +3,7 @@
 import ./messages { Reply, Request }
 import ./metadata { ReaderId }
 
-pub type Client = writer | reader(ReaderId)
+pub type Client = writer | reader(ReaderId) | repairer
 pub type Packet = request(from: Client, Request) | reply(to: Client, Reply)
 
 pub fn Packet.client(self) -> Client {

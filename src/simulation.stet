@@ -266,6 +266,7 @@ fn Simulation.is_running(self, client: Client) -> Bool {
   has_finished = match client {
     :writer => @cluster.writer.is_fenced
     :reader(id) => @cluster.readers[id].seal is not none
+    :repairer => @cluster.repairer.is_finished()
   }
 
   not has_finished and not @crashed.has(client)

@@ -1,0 +1,45 @@
+import ./layout { Quorums }
+import ./metadata { Seal }
+
+// Entry 0 is on nodes 0, 1 and 2, and entry 1 on nodes 1, 2 and 3.
+fn new_repair(length: Size) -> Repair {
+  open = Record(Quorums { group_size: 4, copies: 3, acks: 2 })
+  Repair(open.next(:sealed(Seal { length, reader: 0 }), open.layout), length)
+}
+
+fn fences(nodes: [NodeId]) -> List<Request> { nodes.map(node => Request.node(node, :fence)) }
+
+test "a node is sent only fences until it answers, and none if it's named for no entry" {
+  var repair = new_repair(1)
+  expect repair.requests() == fences([0, 1, 2])
+  expect repair.on_reply(1, :fenced(0)) == [:node(1, :read(0))]
+  expect repair.requests() == [:node(0, :fence), :node(1, :read(0)), :node(2, :fence)]
+}
+
+test "an entry goes to each node that lacks it, whether that says so before the read or after" {
+  var repair = new_repair(1)
+  for node in 0..3 { _ = repair.on_reply(node, :fenced(0)) }
+  expect repair.on_reply(0, :absent(0)).is_empty()
+  expect repair.on_reply(1, :found(0, "a")) == [:node(0, :copy(0, "a"))]
+  expect repair.on_reply(2, :absent(0)) == [:node(2, :copy(0, "a"))]
+
+  expect repair.on_reply(0, :copied(0)).is_empty()
+  expect repair.on_reply(0, :absent(0)).is_empty()
+  expect repair.requests() == [:node(2, :copy(0, "a"))] and not repair.is_finished()
+  expect repair.on_reply(2, :copied(0)).is_empty() and repair.is_finished()
+}
+
+test "entries that can't be read hold up no others, however many there are" {
+  var repair = new_repair(1000)
+  var asked = repair.on_reply(1, :fenced(0))
+  while asked.pop() is some(:node(1, :read(entry))) {
+    asked.append(repair.on_reply(1, :absent(entry)))
+  }
+
+  expect repair.on_reply(0, :found(999, "z")).has(:node(1, :copy(999, "z")))
+}
+
+test "an empty log needs nothing" {
+  var repair = new_repair(0)
+  expect repair.requests().is_empty() and repair.is_finished()
+}
