@@ -1,7 +1,7 @@
 // sealog [OPTIONS]
 //
-// Simulates one race to seal a striped log. Exits with 0 if the log was sealed, 1 if it wasn't, and
-// 2 if an option is wrong.
+// Simulates one race to seal a striped log. Exits with 0 if the log was sealed, 1 if it wasn't, 2
+// if an option is wrong, and 3 if a repair left an entry short.
 import cli
 import ./report
 import ./scenario { Scenario, range_of }
@@ -18,9 +18,23 @@ fn main() -> u8 {
   }
 
   if has_story { Console.print("") }
-  if scenario.map { Console.print(report.copy_map(simulation.cluster)) }
-  Console.print(report.summary(simulation.cluster).trim_end())
-  if simulation.cluster.store.record.seal() is none { 1 } else { 0 }
+  print_outcome(simulation, scenario.map)
+}
+
+// Returns the exit code.
+fn print_outcome(simulation: Simulation, has_map: Bool) -> u8 {
+  cluster = simulation.cluster
+  if has_map {
+    Console.print(report.copy_map(cluster, simulation.before_repair is not none))
+  }
+
+  Console.print(report.summary(cluster).trim_end())
+  if cluster.store.record.seal() is none { return 1 }
+
+  before = simulation.before_repair else return 0
+  after = simulation.survey()
+  Console.print(report.repair(before, after).trim_end())
+  if after.short() > 0 { 3 } else { 0 }
 }
 
 // cli leaves out an option's range if the value is too large even to read.

@@ -339,3 +339,34 @@ test "what's printed is true of three runs with each ending, however rare" with 
     expect found == 3
   })
 }
+
+test "a repair waits for the nodes that are down, and adds only their return to the story"
+    with scenarios {
+  returns = "  1136 ms  node 0 comes back\n  1402 ms  node 4 comes back\n"
+  stdout = race.utf8_lossy().replace("\nPlacement", "{returns}\nPlacement")
+    + "Repair: 44 short before, 0 short after\n"
+  with_tool(() => {
+    expect run_command("--seed 25 --repair") == CommandResult { stdout }
+  })
+}
+
+test "a repair that runs out of patience says what's still short, and exits with 3" with scenarios {
+  with_tool(() => {
+    result = run_command("--seed 12 --entries 30 --readers 1 --outage 1h --patience 1s --repair")
+    expect result.exit_code == 3 and result.stdout.ends_with("""
+      Final length: 29, sealed by reader 0
+      Repair: 29 short before, 29 short after
+        entries 0-26: 27 short, 1 unreadable
+        entries 27-28: 2 short, 0 unreadable
+
+      """)
+  })
+}
+
+test "an unsealed run prints and exits as it does without --repair" with scenarios {
+  arguments = "--seed 2 --failures 4 --outage 1h" + each("", " --map --trace --patience 1s")
+  with_tool(() => {
+    result = run_command("{arguments} --repair")
+    expect result.exit_code == 1 and result == run_command(arguments)
+  })
+}

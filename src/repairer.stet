@@ -9,6 +9,10 @@ pub fn Repairer.new() -> Repairer { Repairer {} }
 
 pub fn Repairer.is_finished(self) -> Bool { @repair is some(repair) and repair.is_finished() }
 
+pub fn Repairer.copies_known(self) -> Size {
+  if @repair is some(repair) { repair.inventory.receipts.size } else { 0 }
+}
+
 // Returns the requests to send. The first timeout starts the repair, and later ones repeat whatever
 // is unanswered.
 pub fn Repairer.on_timeout(edit self) -> List<Request> {

@@ -3,6 +3,7 @@ import ./cluster { Cluster }
 import ./layout { EntryId, NodeId }
 import ./metadata { Record }
 import ./storage { Node }
+import ./survey { Survey }
 
 pub fn summary(cluster: Cluster) -> Text {
   record = cluster.store.record
@@ -18,6 +19,19 @@ pub fn summary(cluster: Cluster) -> Text {
     some(seal) => "Final length: {seal.length}, sealed by reader {seal.reader}\n"
     none => "Not sealed: {why_unsealed(cluster)}\n"
   }
+}
+
+// The counts at the repair's start and end, and a line for each range that's still short.
+pub fn repair(before: Survey, after: Survey) -> Text {
+  var text = "Repair: {before.short()} short before, {after.short()} short after\n"
+  for range in after.ranges {
+    name = entry_range(range.segment.first, range.end)
+    if range.short > 0 {
+      text.add("  {name}: {range.short} short, {range.unreadable} unreadable\n")
+    }
+  }
+
+  text
 }
 
 fn why_unsealed(cluster: Cluster) -> Str {
@@ -65,9 +79,10 @@ pub fn node_list(nodes: [NodeId]) -> Text {
 }
 
 // A row for each entry that was written, and a column for each node.
-pub fn copy_map(cluster: Cluster) -> Text {
+pub fn copy_map(cluster: Cluster, is_repaired: Bool) -> Text {
   width = "{cluster.nodes.size - 1}".size + 1
-  var text = "Copies on each node (w from the writer, r restored by a reader):\n  entry "
+  repairer = if is_repaired { ", c copied by the repairer" } else { "" }
+  var text = "Copies on each node (w from the writer, r restored by a reader{repairer}):\n  entry "
   for node in 0..cluster.nodes.size { text.add("{node}".pad_start(width)) }
   for entry in 0..cluster.writer.entries.size {
     text.add("\n" + "{entry} ".pad_start(8))

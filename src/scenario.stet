@@ -32,6 +32,7 @@ pub data Scenario {
   outage: Span = 1s,               // how long a node stays down
   loss: Percent = 5,               // percent of packets that are lost
   patience: Patience = 1m,         // simulated time without progress that ends the run
+  repair: Bool = false,            // once the log is sealed, restore every copy of its entries
   trace: Bool = false,             // print each packet as it arrives or is lost
   map: Bool = false,               // print which nodes hold each entry
 }

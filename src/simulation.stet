@@ -7,6 +7,7 @@ import ./layout { NodeId }
 import ./narration
 import ./network { Client, PacketId }
 import ./scenario { Scenario }
+import ./survey { Survey }
 
 const entry_interval = 5ms
 const max_unacknowledged = 8
@@ -49,6 +50,9 @@ pub type Simulation {
   have_readers_started: Bool = false,
   last_progress: Duration = 0s,
   story: List<Text> = [],
+
+  // The log as it was when the repair started, if one has.
+  pub readonly before_repair: Survey? = none,
 }
   // The window of NOTES.md. It's written out, so that changing the constant breaks the claim.
   claim @cluster.writer.entries.size - @cluster.writer.acknowledged() <= 8
@@ -72,11 +76,16 @@ pub fn Simulation.new(scenario: Scenario) -> Simulation {
   Simulation { cluster, scenario, rng, agenda }
 }
 
-// Runs one event. Returns false once everyone has finished, or the patience has run out.
+// Runs one event. Returns false once everyone has finished or the patience has run out, unless that
+// starts the repair.
 pub fn Simulation.step(edit self) -> Bool {
-  if @is_over() { return false }
-  event = @agenda.next() else panic("a client that's running has a timer, and a packet an arrival")
-  if @agenda.now - @last_progress > @scenario.patience { return false }
+  if @is_over() { return @start_repair(@agenda.now) }
+  due = @agenda.next_due()
+    else panic("a client that's running has a timer, and a packet an arrival")
+  deadline = @last_progress + @scenario.patience
+  if due > deadline { return @start_repair(deadline) }
+
+  event = @agenda.next() else panic("an event is due")
   if @held is not none and @waits_for_writer(event) {
     if edit @held is some(held) { held.push(event) }
     return true
@@ -100,15 +109,32 @@ pub fn Simulation.step(edit self) -> Bool {
 // Returns the lines of the story that have been told since the last call.
 pub fn Simulation.take_story(edit self) -> List<Text> { replace(edit @story, []) }
 
+pub fn Simulation.survey(self) -> Survey { Survey(@cluster, @down) }
+
 fn Simulation.tell(edit self, line: Str) {
   time = "{@agenda.now.ms()}".pad_start(6)
   @story.push("{time} ms  {line}")
 }
 
 fn Simulation.is_over(self) -> Bool {
-  @cluster.network.packets.is_empty()
-    and not @is_running(:writer)
-    and @cluster.readers.all(reader => not @is_running(:reader(reader.id)))
+  if not @cluster.network.packets.is_empty() { return false }
+  if @before_repair is not none { return not @is_running(:repairer) }
+
+  not @is_running(:writer) and @cluster.readers.all(reader => not @is_running(:reader(reader.id)))
+}
+
+// Returns false if there's no repair to start. Of all that was still to happen in the run, only the
+// nodes' returns carry over.
+fn Simulation.start_repair(edit self, start: Duration) -> Bool {
+  is_sealed = @cluster.store.record.seal() is not none
+  if not @scenario.repair or not is_sealed or @before_repair is not none { return false }
+
+  @before_repair = @survey()
+  for id in @cluster.network.packets.keys() { @cluster.discard(id) }
+  @agenda.retain(event => event is :node_returns(_))
+  @agenda.add(start - @agenda.now, :timeout(:repairer))
+  @last_progress = start
+  true
 }
 
 fn Simulation.feed_writer(edit self) {
@@ -254,11 +280,14 @@ fn Simulation.is_lost(edit self, id: PacketId) -> Bool {
 
 // A number that grows as a client gets through its work.
 fn Simulation.progress(self, client: Client) -> Int {
-  :reader(id) = client else return @cluster.writer.acknowledged()
-  match @cluster.readers[id].phase {
-    :opening => 0
-    :fencing(_) => 1
-    :searching(search) => 2 + search.entry() + Int(search.step == :finished)
+  match client {
+    :writer => @cluster.writer.acknowledged()
+    :reader(id) => match @cluster.readers[id].phase {
+      :opening => 0
+      :fencing(_) => 1
+      :searching(search) => 2 + search.entry() + Int(search.step == :finished)
+    }
+    :repairer => @cluster.repairer.copies_known()
   }
 }
 

@@ -1,4 +1,4 @@
-import ./audit { Audit }
+import ./audit { Audit, has_every_copy }
 import ./drawn { random_scenario }
 import ./network { Packet }
 import ./reader { Reader }
@@ -76,6 +76,10 @@ test "some seeds make readers find different ends" {
   expect races > 0
 }
 
+test "a repair restores every copy, if the nodes come back in time" (seed: u64) {
+  expect has_every_copy(run(Scenario { ..random_scenario(seed), repair: true }))
+}
+
 // The tests below check that the faults are the ones that NOTES.md and the options promise. They
 // write the numbers out, so that a change to one of the simulator's constants is noticed.
 
@@ -101,7 +105,11 @@ fn history(scenario: Scenario) -> List<Step> {
     var agenda = copy simulation.agenda
     event = agenda.next()
     before = copy simulation.cluster
+    had_repair_started = simulation.before_repair is not none
     if not simulation.step() { return steps }
+
+    // No event ran.
+    if not had_repair_started and simulation.before_repair is not none { continue }
 
     after = simulation.cluster
     at = agenda.now
@@ -155,6 +163,7 @@ fn actors(before: Cluster, after: Cluster) -> List<Client> {
     if reader != before.readers[id] { clients.push(:reader(id)) }
   }
 
+  if after.repairer != before.repairer { clients.push(:repairer) }
   for id in before.network.sent..after.network.sent {
     if after.network.packets[id] is :request(client, _) { clients.push_unique(client) }
   }
@@ -405,4 +414,26 @@ test "--patience cuts a run off once nobody has got further for that long, and n
   }
 
   expect history(Scenario { ..scenario, patience }) == expected
+}
+
+// Some of these are cut off after the seal, while the writer or a reader is still at work.
+fn impatient_scenario(seed: u64) -> Scenario {
+  Scenario { ..random_scenario(seed), patience: Duration.from_ms(Int(30 + seed % 300)) }
+}
+
+test "a repair follows the same run, and then only the repairer acts and nodes come back" (
+  seed: u64,
+) {
+  scenario = if each(false, true) { impatient_scenario(seed) } else { random_scenario(seed) }
+  plain = history(scenario)
+  steps = history(Scenario { ..scenario, repair: true })
+  expect steps[..plain.size] == plain
+
+  is_sealed =
+    plain.any(step => step.story.any(line => line.contains(" saves ") and line.contains("sealed")))
+  expect (steps.size > plain.size) == is_sealed
+  for step in steps[plain.size..] {
+    expect step.actors.all(client => client == :repairer)
+    expect step.story.all(line => line.contains("repairer") or line.ends_with(" comes back"))
+  }
 }

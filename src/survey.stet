@@ -1,0 +1,37 @@
+// How far a sealed log is from having all its copies. This looks straight at the disks, which no
+// client can, so it's only for the report.
+import ./cluster { Cluster }
+import ./layout { EntryId, NodeId, Segment }
+
+// An entry is short unless all the nodes that are named for it are up and hold it, and it's also
+// unreadable if none is.
+pub data RangeSurvey {
+  segment: Frozen<Segment>,
+  end: EntryId,
+  short: Size = 0,
+  unreadable: Size = 0,
+}
+
+pub data Survey { ranges: List<RangeSurvey> }
+
+pub fn Survey.new(cluster: Cluster, down: Set<NodeId>) -> Survey {
+  layout = cluster.store.record.layout
+  seal = cluster.store.record.seal() else panic("only a sealed log is surveyed")
+  var ranges = List<RangeSurvey>()
+  for at, segment in layout.segments {
+    end = layout.end_of(at, seal.length)
+    var range = RangeSurvey { segment, end }
+    for entry in segment.first..end {
+      working = layout.stripe(entry)
+        .count(node => not down.has(node) and cluster.nodes[node].entries.has(entry))
+      if working < layout.quorums.copies { range.short += 1 }
+      if working == 0 { range.unreadable += 1 }
+    }
+
+    ranges.push(range)
+  }
+
+  Survey { ranges }
+}
+
+pub fn Survey.short(self) -> Int { @ranges.sum(range => range.short) }
