@@ -1,0 +1,64 @@
+import ./layout { Quorums, Swap }
+
+// Entries 0 to 2 are on nodes 0, 1, 2 and 3, and the rest on nodes 5, 1, 2 and 3.
+fn two_ranges() -> Layout {
+  Layout(Quorums { group_size: 4, copies: 2, acks: 1 }).swapped(Swap { failed: 0, spare: 5 }, 3)
+}
+
+fn last_plan(length: Size, node_count: Size, lost: [NodeId]) -> Plan {
+  Plan(two_ranges(), 1, length, node_count, Set.of(lost))
+}
+
+test "lost nodes give their places, from the left, to the lowest spares that aren't lost" {
+  expect last_plan(9, 9, []).group is none
+  expect last_plan(9, 9, [2]).group == [5, 1, 0, 3]
+  expect last_plan(9, 9, [3, 5]).group == [0, 1, 2, 4]
+  expect last_plan(9, 9, [3, 5, 0]).group == [4, 1, 2, 6]
+}
+
+test "if the spares run out, the other lost nodes stay" {
+  expect last_plan(9, 6, [3, 5, 0]).group == [4, 1, 2, 3]
+  expect last_plan(9, 6, [3, 0, 4]).group is none
+}
+
+test "a node that's named for no entry keeps its place, and isn't a spare" {
+  // Entry 3 is on nodes 3 and 5.
+  expect last_plan(4, 9, [1, 2]).group is none
+  expect last_plan(4, 9, [0, 1, 3]).group == [5, 1, 2, 4]
+  expect last_plan(3, 9, [5, 1, 2, 3]) == Plan { needed: [] }
+}
+
+test "a plan needs its named nodes, its spares, and the lost nodes that it passed over" {
+  expect last_plan(4, 9, [0]).needed == [5, 3]
+  expect last_plan(4, 9, [0, 3, 7]).needed == [5, 3, 0, 4]
+}
+
+fn inventory_of(copies: [(NodeId, EntryId)]) -> Inventory {
+  var inventory = Inventory()
+  for (node, entry) in copies { inventory.on_reply(node, :found(entry, "x")) }
+  inventory
+}
+
+test "a range moves only once each entry is on all its new nodes" {
+  lost = Set<NodeId>.of([1])
+  copies: List<(NodeId, EntryId)> = [(0, 0), (4, 0), (4, 1), (2, 1), (2, 2), (3, 2)]
+  var plan = Plan(two_ranges(), 0, 9, 6, lost)
+  for missing in copies {
+    inventory = inventory_of(copies.filter(held => held != missing))
+    expect plan.try_move(two_ranges(), 0, 9, inventory, lost) is none
+  }
+
+  expect plan.try_move(two_ranges(), 0, 9, inventory_of(copies), lost)
+    == two_ranges().regrouped(0, [0, 4, 2, 3])
+}
+
+test "lost nodes that stay hold up no move, unless they're all that an entry has" {
+  // There's one spare, which takes node 0's place. Entry 2 is on nodes 2 and 3, which both stay.
+  layout = Layout(Quorums { group_size: 4, copies: 2, acks: 1 })
+  lost = Set<NodeId>.of([0, 2, 3])
+  inventory = inventory_of([(4, 0), (1, 0), (1, 1)])
+  length = each(2, 3)
+  var plan = Plan(layout, 0, length, 5, lost)
+  expect plan.group == [4, 1, 2, 3]
+  expect (plan.try_move(layout, 0, length, inventory, lost) is none) == (length == 3)
+}
