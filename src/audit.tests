@@ -69,7 +69,7 @@ pub fn Audit.broken_rule(edit self, cluster: Cluster) -> Text? {
     if cluster.network.packets.get(id) is some(packet) { sent.push(packet) }
   }
 
-  broken = @changed_seal(cluster)
+  broken = @changed_seal(cluster, sent)
     else @late_write(sent)
     else @changed_disk(cluster, sent)
     else @unfounded_end(cluster)
@@ -93,12 +93,36 @@ fn Audit.remember(edit self, cluster: Cluster, sent: [Packet]) {
   }
 }
 
-fn Audit.changed_seal(self, cluster: Cluster) -> Text? {
-  if @record.state is :sealed(_) and cluster.store.record != @record {
+fn Audit.changed_seal(self, cluster: Cluster, sent: [Packet]) -> Text? {
+  :sealed(seal) = @record.state else return none
+  record = cluster.store.record
+  if record == @record { return none }
+  if not is_one_move(@record, record) or not sent.has(:reply(:repairer, :store(record))) {
     return "the sealed record changed"
   }
 
+  for entry in 0..seal.length {
+    for node in nodes_named(record.layout, entry).difference(nodes_named(@record.layout, entry)) {
+      if cluster.nodes[node].entries.get(entry)?.payload != cluster.writer.entries[entry] {
+        return "node {node} was named for entry {entry} before it held it"
+      }
+    }
+  }
+
   none
+}
+
+// The next version differs only in the group of one range, and that range has entries.
+fn is_one_move(before: Record, after: Record) -> Bool {
+  :sealed(seal) = before.state else return false
+  (was, now) = (before.layout.segments, after.layout.segments)
+  moved = now.filter(segment => not was.has(segment))
+  after.version == before.version + 1
+    and after.state == before.state
+    and after.layout.quorums == before.layout.quorums
+    and now.map(segment => segment.first) == was.map(segment => segment.first)
+    and moved.size == 1
+    and moved[0].first < seal.length
 }
 
 fn Audit.late_write(self, sent: [Packet]) -> Text? {

@@ -28,9 +28,9 @@ pub type Cluster {
   claim @world().is_sound()
   claim every _, packet in @network.packets { @world().allows(packet) }
 
-  // A sealed record never changes, and nor do the quorums, an entry or an acknowledgment.
+  // A seal never changes, and nor do the quorums, an entry or an acknowledgment.
   claim every method {
-    ((old @store).record.state is not :sealed(_) or @store.record == old @store.record)
+    ((old @store).record.state is not :sealed(_) or @store.record.state == old @store.record.state)
       and @store.record.layout.quorums == old @store.record.layout.quorums
       and (old @writer.entries).is_prefix_of(@writer.entries)
       and @writer.acknowledged() >= (old @writer).acknowledged()
@@ -39,7 +39,13 @@ pub type Cluster {
   claim every method { keeps_every_copy(old @nodes, @nodes) }
   claim every method { keeps_the_writer_out(old @nodes, @nodes) }
 
-pub fn Cluster.new(quorums: Quorums, node_count: Size, reader_count: Size) -> Cluster {
+// The repairer takes a node for lost once it has been silent for `lost_after` timeouts.
+pub fn Cluster.new(
+  quorums: Quorums,
+  node_count: Size,
+  reader_count: Size,
+  lost_after: Size,
+) -> Cluster {
   require quorums.group_size <= node_count
   claim result.store.record.layout.quorums == quorums and result.writer.entries.is_empty()
 
@@ -51,7 +57,7 @@ pub fn Cluster.new(quorums: Quorums, node_count: Size, reader_count: Size) -> Cl
     store,
     writer,
     readers,
-    repairer: Repairer(),
+    repairer: Repairer(node_count, lost_after),
     network: Network(),
     last_open: proof_only(store.record),
   }

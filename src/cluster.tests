@@ -35,7 +35,7 @@ fn Cluster.start_reader(edit self, id: Size) {
 
 // Nodes 0, 1 and 2 are the group, and node 3 is spare. Entry 0 is on its way to them.
 fn cluster_with_entry(acks: Size = 2) -> Cluster {
-  var cluster = Cluster(Quorums { group_size: 3, copies: 3, acks }, 4, 2)
+  var cluster = Cluster(Quorums { group_size: 3, copies: 3, acks }, 4, 2, lost_after: 1)
   cluster.append("a")
   cluster
 }
@@ -129,6 +129,45 @@ test "a reader's swap is only published with its seal" {
   expect cluster.readers[0].seal?.length == 1
 }
 
+// Only nodes 0 and 1 have entry 0, and the log is sealed with it.
+fn sealed_cluster() -> Cluster {
+  var cluster = cluster_with_entry()
+  cluster.connect(:writer, [:node(0), :node(1)])
+  cluster.start_reader(0)
+  cluster.connect(:reader(0), [:store, :node(0), :node(1)])
+  cluster
+}
+
+fn Cluster.repair_with(edit self, peers: [Peer], timeouts: Size) {
+  for _ in 0..timeouts {
+    @time_out(:repairer)
+    @connect(:repairer, peers)
+  }
+}
+
+test "a move that's saved late is still safe, and its repeats undo nothing" {
+  var cluster = sealed_cluster()
+  cluster.repair_with([:store], 1)
+  cluster.repair_with([:node(0), :node(2), :node(3)], 6)
+  expect cluster.store.record.layout.current().group == [0, 1, 2]
+
+  // Node 1 was only slow, but by now the move has been proposed.
+  cluster.repair_with([:node(1)], 2)
+  expect not cluster.repairer.is_finished()
+  cluster.repair_with([:store], 2)
+  expect cluster.store.record.layout.current().group == [0, 3, 2]
+  expect cluster.store.record.version == 3
+  expect cluster.repairer.is_finished() and has_every_copy(cluster)
+}
+
+test "a reader that only hears of the seal after a move accepts the same length" {
+  var cluster = sealed_cluster()
+  cluster.repair_with([:store, :node(0), :node(1), :node(3)], 6)
+  cluster.start_reader(1)
+  expect cluster.store.record.layout.current().group == [0, 1, 3]
+  expect cluster.readers.all(reader => reader.seal == Seal { length: 1, reader: 0 })
+}
+
 fn Cluster.take_random_step(edit self, edit rng: random.Rng, may_recover: Bool) {
   roll = rng.below(20)
   if roll == 0 {
@@ -147,7 +186,7 @@ fn random_cluster(edit rng: random.Rng) -> Cluster {
   group_size = rng.between(1, 4)
   copies = rng.between(1, group_size)
   quorums = Quorums { group_size, copies, acks: rng.between(1, copies) }
-  Cluster(quorums, group_size + rng.below(3), 3)
+  Cluster(quorums, group_size + rng.below(3), 3, lost_after: 1)
 }
 
 fn Cluster.deliver_all(edit self, edit audit: Audit) {

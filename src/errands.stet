@@ -18,6 +18,11 @@ pub fn Errands.add(edit self, node: NodeId, entry: EntryId) {
   @queues.get_or_insert(node, Queue {}).waiting.push_back(entry)
 }
 
+// Puts a node on the list, even with no entries to ask it about.
+pub fn Errands.list(edit self, node: NodeId) { _ = @queues.get_or_insert(node, Queue {}) }
+
+pub fn Errands.drop(edit self, node: NodeId) { _ = @queues.swap_remove(node) }
+
 // The next entry to ask a node about, if its window has room. The entry stays in the window until
 // it's finished or put back. A node with nothing left is taken off the list.
 pub fn Errands.next(edit self, node: NodeId) -> EntryId? {

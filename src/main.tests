@@ -121,6 +121,8 @@ test "a run that's over a cap is refused in one line, which names the cap" with 
     ("--readers 1001", "--readers must be 1 to 1000"),
     ("--nodes 200 --group 200 --copies 101", "--copies must be 1 to 100"),
     ("--loss 100 --patience 10000h", "--patience must be more than 0s and at most 24h"),
+    ("--repair --lost-after 25h", "--lost-after must be more than 0s and at most 24h"),
+    ("--lost-after 0s", "--lost-after must be more than 0s and at most 24h"),
     ("--patience 24h1us", "--patience must be more than 0s and at most 24h"),
     (
       "--entries 909091 --nodes 11 --group 11 --copies 11",
@@ -144,9 +146,10 @@ fn expect_refusal(arguments: Str, message: Str) {
 fn long_numbers() -> List<Text> { List.filled_by(40, extra => "9".repeat(7 + extra)) }
 
 test "however far out a size is, the refusal gives the range that --help does" with scenarios {
-  option = each("nodes", "group", "copies", "entries", "readers", "failures", "patience")
+  option =
+    each("nodes", "group", "copies", "entries", "readers", "failures", "patience", "lost-after")
   sign = each("", "-")
-  unit = if option == "patience" { "h" } else { "" }
+  unit = if option is "patience" | "lost-after" { "h" } else { "" }
   with_tool(() => {
     help = run_command("--help").stdout
     line = help.lines().first_where(line => line.starts_with("  --{option} ")) else panic("no help")
@@ -187,6 +190,7 @@ test "--help gives each option's cap" with scenarios {
     ("--readers", "1 to 1000"),
     ("--failures", "0 to 1000000"),
     ("--patience", "more than 0s and at most 24h"),
+    ("--lost-after", "more than 0s and at most 24h"),
   )
 
   with_tool(() => {

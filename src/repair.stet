@@ -1,52 +1,93 @@
 // The repairer's job, once it has the sealed record: to ask each node for each entry that it's
-// named for, and give it those that it lacks.
+// named for, to give it those that it lacks, and to move ranges off the nodes that are lost.
+import ./contacts { Contacts }
 import ./errands { Errands }
 import ./inventory { Inventory }
-import ./layout { EntryId, NodeId }
+import ./layout { EntryId, NodeId, stripe_of }
 import ./messages { Request }
 import ./metadata { Record }
+import ./plan { Plan }
+import ./plans { Move, Plans }
 import ./storage
 
 pub type Repair {
+  // The latest version that the repairer knows the store has taken.
   pub readonly record: Record,
+  pub readonly length: Size,
   pub readonly inventory: Inventory = Inventory(),
 
-  // If there's something to ask a node about an entry, that entry is among the node's errands.
+  // A move that the store hasn't confirmed. It may have been saved, so it's never taken back.
+  pub readonly pending: Move? = none,
+  node_count: Size,
+  contacts: Contacts,
+  plans: Plans,
+
+  // If there's something to ask a node about an entry, that entry is among the node's errands. A
+  // node that isn't answering is listed there for as long as a plan needs it.
   errands: Errands,
-  answering: Set<NodeId> = Set(),
 }
 
-pub fn Repair.new(take record: Record, length: Size) -> Repair {
+pub fn Repair.new(take record: Record, length: Size, node_count: Size, lost_after: Size) -> Repair {
   var errands = Errands()
   for entry in 0..length {
     for node in record.layout.stripe(entry) { errands.add(node, entry) }
   }
 
-  Repair { record, errands }
+  plans = Plans(record.layout, length, node_count)
+  Repair { record, length, node_count, contacts: Contacts(lost_after), plans, errands }
 }
 
-pub fn Repair.is_finished(self) -> Bool { @errands.is_empty() }
+pub fn Repair.is_finished(self) -> Bool {
+  @errands.is_empty() and @plans.outdated.is_empty() and @pending is none
+}
 
-// Asks each node whatever it hasn't answered. One that hasn't answered at all may be dead for good,
-// so it's only sent a fence.
+// Moves are only planned and proposed here, so a burst of answers costs one new plan for a range.
+pub fn Repair.on_timeout(edit self) -> List<Request> {
+  for node in @errands.nodes() {
+    if @contacts.on_timeout(node) { @plans.on_change(node) }
+  }
+
+  for range in @plans.outdated.keys() { @plan_again(range) }
+  if @pending is none {
+    @pending = @plans.next_move(@record.layout, @length, @inventory, @contacts.lost)
+  }
+
+  @requests()
+}
+
+// Asks whatever is unanswered. A node that isn't answering may be dead for good, so it's only sent
+// a fence.
 pub fn Repair.requests(edit self) -> List<Request> {
   @errands.put_all_back()
   var requests = List<Request>()
   for node in @errands.nodes() {
-    if @answering.has(node) {
+    if @contacts.answering.has(node) {
       requests.append(@fill_window(node))
     } else {
       requests.push(:node(node, :fence))
     }
   }
 
+  if @pending is some(move) {
+    requests.push(:store(:replace(@record.next(@record.state, move.layout))))
+  }
+
   requests
+}
+
+// Nobody else changes a sealed record, so a later version is the one with the pending move.
+pub fn Repair.on_record(edit self, record: Record) {
+  if record.version > @record.version and @pending is some(move) {
+    @plans.on_move(move.range)
+    @record = record
+    @pending = none
+  }
 }
 
 pub fn Repair.on_reply(edit self, node: NodeId, reply: storage.Reply) -> List<Request> {
   is_first_read = reply is :found(entry, _) and not @inventory.payloads.has(entry)
   @inventory.on_reply(node, reply)
-  @answering.add(node)
+  if @contacts.on_answer(node) { @plans.on_change(node) }
   (:found(entry, _) | :absent(entry) | :copied(entry)) = reply else return @fill_window(node)
 
   @errands.put_back(node, entry)
@@ -55,13 +96,51 @@ pub fn Repair.on_reply(edit self, node: NodeId, reply: storage.Reply) -> List<Re
   requests
 }
 
+fn Repair.plan_again(edit self, range: Size) {
+  layout = @record.layout
+  old_plan = @plans.update(range, Plan(layout, range, @length, @node_count, @contacts.lost))
+  for node in old_plan.needed {
+    if not @plans.needs(node) { @errands.drop(node) }
+  }
+
+  plan = @plans.by_range[range]
+  for node in plan.needed {
+    if not @contacts.answering.has(node) { @errands.list(node) }
+  }
+
+  // A node that's new to its place has to be given that place's entries.
+  group = plan.group else return
+  segment = layout.segments[range]
+  old_group = old_plan.group else segment.group
+  var newcomers = Set<NodeId>()
+  for place, node in group {
+    if node != old_group[place] { newcomers.add(node) }
+  }
+
+  if newcomers.is_empty() { return }
+  for entry in segment.first..layout.end_of(range, @length) {
+    for node in stripe_of(group, layout.quorums.copies, entry) {
+      if newcomers.has(node) { @errands.add(node, entry) }
+    }
+  }
+}
+
+// The nodes that an entry's plan would put it on, if its range is to move.
+fn Repair.planned_stripe(self, entry: EntryId) -> List<NodeId> {
+  layout = @record.layout
+  group = @plans.by_range[layout.range_of(entry)].group else return []
+  stripe_of(group, layout.quorums.copies, entry)
+}
+
 // Gives an entry that has just been read to the nodes that were waiting for it.
 fn Repair.hand_out(edit self, entry: EntryId) -> List<Request> {
+  named = @record.layout.stripe(entry)
+  waiting = named.filter(node => @inventory.has_denied(node, entry))
+    + @planned_stripe(entry).filter(node => not named.has(node))
   var requests = List<Request>()
-  for node in @record.layout.stripe(entry) {
-    if not @inventory.has_denied(node, entry) { continue }
+  for node in waiting {
     @errands.add(node, entry)
-    requests.append(@fill_window(node))
+    if @contacts.answering.has(node) { requests.append(@fill_window(node)) }
   }
 
   requests
@@ -80,9 +159,14 @@ fn Repair.fill_window(edit self, node: NodeId) -> List<Request> {
   requests
 }
 
-// What there is to ask a node about an entry, if anything.
+// What there is to ask a node about an entry, if anything. A spare is never read from.
 fn Repair.request_for(self, node: NodeId, entry: EntryId) -> storage.Request? {
   if @inventory.has_copy(node, entry) { return none }
-  if not @inventory.has_denied(node, entry) { return :read(entry) }
+  if @record.layout.stripe(entry).has(node) {
+    if not @inventory.has_denied(node, entry) { return :read(entry) }
+  } else if not @planned_stripe(entry).has(node) {
+    return none
+  }
+
   :copy(entry, try @inventory.payloads.get(entry))
 }

@@ -1,10 +1,11 @@
 import ./layout { Quorums }
 import ./metadata { Seal }
 
-// Entry 0 is on nodes 0, 1 and 2, and entry 1 on nodes 1, 2 and 3.
+// Entry 0 is on nodes 0, 1 and 2, and entry 1 on nodes 1, 2 and 3. Nodes 4 and 5 are spare, and a
+// node is lost at its third timeout.
 fn new_repair(length: Size) -> Repair {
   open = Record(Quorums { group_size: 4, copies: 3, acks: 2 })
-  Repair(open.next(:sealed(Seal { length, reader: 0 }), open.layout), length)
+  Repair(open.next(:sealed(Seal { length, reader: 0 }), open.layout), length, 6, lost_after: 2)
 }
 
 fn fences(nodes: [NodeId]) -> List<Request> { nodes.map(node => Request.node(node, :fence)) }
@@ -42,4 +43,47 @@ test "entries that can't be read hold up no others, however many there are" {
 test "an empty log needs nothing" {
   var repair = new_repair(0)
   expect repair.requests().is_empty() and repair.is_finished()
+}
+
+// Nodes 0 and 2 have entry 0, and node 1 has just been lost.
+fn repair_with_lost_node() -> Repair {
+  var repair = new_repair(1)
+  for node in [0, 2] { _ = repair.on_reply(node, :found(0, "a")) }
+  for _ in 0..2 { expect repair.on_timeout() == fences([1]) }
+  expect repair.on_timeout() == fences([1, 4])
+  repair
+}
+
+test "a range moves once its spare has the entries, and then the lost node isn't asked any more" {
+  var repair = repair_with_lost_node()
+  expect repair.on_reply(4, :fenced(0)) == [:node(4, :copy(0, "a"))]
+  expect repair.on_timeout() == [:node(1, :fence), :node(4, :copy(0, "a"))]
+  _ = repair.on_reply(4, :copied(0))
+
+  sealed = repair.record
+  moved = sealed.next(sealed.state, sealed.layout.regrouped(0, [0, 4, 2, 3]))
+  for _ in 0..2 {
+    expect repair.on_timeout() == [:node(1, :fence), :store(:replace(moved))]
+    repair.on_record(sealed)
+  }
+
+  repair.on_record(moved)
+  expect repair.on_reply(1, :fenced(0)).is_empty()
+  expect repair.on_timeout().is_empty() and repair.is_finished()
+}
+
+test "a lost node that answers in time keeps its place, and its spare isn't asked any more" {
+  var repair = repair_with_lost_node()
+  expect repair.on_reply(1, :fenced(0)) == [:node(1, :read(0))]
+  expect repair.on_timeout() == [:node(1, :read(0))]
+  _ = repair.on_reply(1, :found(0, "a"))
+  expect repair.is_finished()
+}
+
+test "a spare that's lost is passed over, but is picked again if it answers before the move" {
+  var repair = repair_with_lost_node()
+  for _ in 0..2 { expect repair.on_timeout() == fences([1, 4]) }
+  expect repair.on_timeout() == fences([1, 4, 5])
+  _ = repair.on_reply(4, :fenced(0))
+  expect repair.on_timeout() == [:node(1, :fence), :node(4, :copy(0, "a"))]
 }

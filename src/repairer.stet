@@ -3,9 +3,12 @@ import ./messages { Reply, Request }
 import ./metadata { Record }
 import ./repair { Repair }
 
-pub type Repairer { pub readonly repair: Repair? = none }
+pub type Repairer { pub readonly repair: Repair? = none, node_count: Size, lost_after: Size }
 
-pub fn Repairer.new() -> Repairer { Repairer {} }
+// The repairer has no clock, so `lost_after` is counted in timeouts.
+pub fn Repairer.new(node_count: Size, lost_after: Size) -> Repairer {
+  Repairer { node_count, lost_after }
+}
 
 pub fn Repairer.is_finished(self) -> Bool { @repair is some(repair) and repair.is_finished() }
 
@@ -16,7 +19,7 @@ pub fn Repairer.copies_known(self) -> Size {
 // Returns the requests to send. The first timeout starts the repair, and later ones repeat whatever
 // is unanswered.
 pub fn Repairer.on_timeout(edit self) -> List<Request> {
-  if edit @repair is some(repair) { repair.requests() } else { [:store(:fetch)] }
+  if edit @repair is some(repair) { repair.on_timeout() } else { [:store(:fetch)] }
 }
 
 pub fn Repairer.on_reply(edit self, reply: Reply) -> List<Request> {
@@ -31,10 +34,13 @@ pub fn Repairer.on_reply(edit self, reply: Reply) -> List<Request> {
 }
 
 fn Repairer.on_record(edit self, record: Record) -> List<Request> {
-  if @repair is not none { return [] }
+  if edit @repair is some(repair) {
+    repair.on_record(record)
+    return []
+  }
 
   seal = record.seal() else return []
-  var repair = Repair(record, seal.length)
+  var repair = Repair(record, seal.length, @node_count, @lost_after)
   requests = repair.requests()
   @repair = repair
   requests

@@ -32,9 +32,11 @@ pub data Scenario {
   outage: Span = 1s,               // how long a node stays down
   loss: Percent = 5,               // percent of packets that are lost
   patience: Patience = 1m,         // simulated time without progress that ends the run
-  repair: Bool = false,            // once the log is sealed, restore every copy of its entries
-  trace: Bool = false,             // print each packet as it arrives or is lost
-  map: Bool = false,               // print which nodes hold each entry
+  // once the log is sealed, restore its copies and move ranges off lost nodes
+  repair: Bool = false,
+  lost_after: Patience = 2s,  // how long a node can leave the repairer unanswered before it's lost
+  trace: Bool = false,        // print each packet as it arrives or is lost
+  map: Bool = false,          // print which nodes hold each entry
 }
   where acks <= copies, "--acks can't be more than --copies",
     copies <= group, "--copies can't be more than --group",
@@ -48,13 +50,13 @@ pub Scenario is cli.Cli { writer as "--writer" }
 
 // The range of each option that has a cap, in the words of --help.
 pub table range_of(option: Str) -> Literal? {
-  "--nodes"                   => "1 to 1000000"
-  "--group"                   => "1 to 10000"
-  "--copies"                  => "1 to 100"
-  "--entries" or "--failures" => "0 to 1000000"
-  "--readers"                 => "1 to 1000"
-  "--patience"                => "more than 0s and at most 24h"
-  else                        => none
+  "--nodes"                      => "1 to 1000000"
+  "--group"                      => "1 to 10000"
+  "--copies"                     => "1 to 100"
+  "--entries" or "--failures"    => "0 to 1000000"
+  "--readers"                    => "1 to 1000"
+  "--patience" or "--lost-after" => "more than 0s and at most 24h"
+  else                           => none
 }
 
 pub fn Scenario.quorums(self) -> Quorums {

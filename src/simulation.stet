@@ -61,7 +61,7 @@ pub type Simulation {
   // written out so that loosening one of those types breaks a claim.
   claim @scenario.nodes <= 1_000_000 and @scenario.group <= 10_000 and @scenario.copies <= 100
   claim @scenario.entries <= 1_000_000 and @scenario.failures <= 1_000_000
-  claim @scenario.readers <= 1000 and @scenario.patience <= 24h
+  claim @scenario.readers <= 1000 and @scenario.patience <= 24h and @scenario.lost_after <= 24h
   claim @scenario.entries * @scenario.copies <= 10_000_000
   claim if @scenario.map { @scenario.entries * @scenario.nodes <= 10_000_000 }
 
@@ -72,7 +72,8 @@ pub fn Simulation.new(scenario: Scenario) -> Simulation {
   run_time = entry_interval * scenario.entries + recovery_time
   for _ in 0..scenario.failures { agenda.add(between(edit rng, 0s, run_time), :node_fails) }
 
-  cluster = Cluster(scenario.quorums(), scenario.nodes, scenario.readers)
+  lost_after = scenario.lost_after.micros().ceil_div(timeout.micros())
+  cluster = Cluster(scenario.quorums(), scenario.nodes, scenario.readers, lost_after)
   Simulation { cluster, scenario, rng, agenda }
 }
 
@@ -259,7 +260,7 @@ fn Simulation.deliver(edit self, id: PacketId) {
   @cluster.deliver(id)
 
   if @progress(client) > old_progress { @last_progress = @agenda.now }
-  if @cluster.store.record.version != old_version {
+  if @cluster.store.record.version != old_version and client != :repairer {
     @tell("{narration.name(client)} saves {narration.record_change(@cluster.store.record)}")
   }
 
@@ -287,7 +288,7 @@ fn Simulation.progress(self, client: Client) -> Int {
       :fencing(_) => 1
       :searching(search) => 2 + search.entry() + Int(search.step == :finished)
     }
-    :repairer => @cluster.repairer.copies_known()
+    :repairer => @cluster.repairer.copies_known() + @cluster.store.record.version
   }
 }
 

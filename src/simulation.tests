@@ -80,6 +80,11 @@ test "a repair restores every copy, if the nodes come back in time" (seed: u64) 
   expect has_every_copy(run(Scenario { ..random_scenario(seed), repair: true }))
 }
 
+test "a repair restores every copy, even if it takes slow nodes for lost" (seed: u64) {
+  lost_after = Duration.from_ms(Int(1 + seed % 100))
+  expect has_every_copy(run(Scenario { ..random_scenario(seed), repair: true, lost_after }))
+}
+
 // The tests below check that the faults are the ones that NOTES.md and the options promise. They
 // write the numbers out, so that a change to one of the simulator's constants is noticed.
 
