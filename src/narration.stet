@@ -3,7 +3,7 @@ import ./cluster { Cluster }
 import ./metadata { Record }
 import ./network { Client, Packet }
 import ./reader { Reader }
-import ./report { node_list }
+import ./report { entry_range, node_list }
 import ./storage
 
 pub fn name(client: Client) -> Text {
@@ -23,6 +23,15 @@ pub fn record_change(record: Record) -> Text {
   }
 
   "version {record.version}: {change}"
+}
+
+// The move that the store has just saved. The repairer hasn't heard yet, so it's still pending.
+pub fn saved_move(cluster: Cluster) -> Text {
+  repair = cluster.repairer.repair else panic("only a repair saves a move")
+  move = repair.pending else panic("a move is pending until it's known to be saved")
+  segment = move.layout.segments[move.range]
+  entries = entry_range(segment.first, move.layout.end_of(move.range, repair.length))
+  "version {cluster.store.record.version}: {entries} moved to {node_list(segment.group)}"
 }
 
 // The latest thing of note that a client has done. The story tells it whenever it changes.

@@ -21,11 +21,16 @@ pub fn summary(cluster: Cluster) -> Text {
   }
 }
 
-// The counts at the repair's start and end, and a line for each range that's still short.
+// The counts at the repair's start and end, and lines for the ranges that moved or are still short.
 pub fn repair(before: Survey, after: Survey) -> Text {
   var text = "Repair: {before.short()} short before, {after.short()} short after\n"
-  for range in after.ranges {
+  for at, range in after.ranges {
     name = entry_range(range.segment.first, range.end)
+    old_group = before.ranges[at].segment.group
+    if range.segment.group != old_group {
+      text.add("  {name}: moved from {node_list(old_group)}\n")
+    }
+
     if range.short > 0 {
       text.add("  {name}: {range.short} short, {range.unreadable} unreadable\n")
     }
@@ -64,7 +69,7 @@ fn placement(record: Record) -> Text {
   text
 }
 
-fn entry_range(first: EntryId, end: EntryId?) -> Text {
+pub fn entry_range(first: EntryId, end: EntryId?) -> Text {
   some(past) = end else return "entries from {first}"
   match past - first {
     0 => "no entries"

@@ -260,12 +260,18 @@ fn Simulation.deliver(edit self, id: PacketId) {
   @cluster.deliver(id)
 
   if @progress(client) > old_progress { @last_progress = @agenda.now }
-  if @cluster.store.record.version != old_version and client != :repairer {
-    @tell("{narration.name(client)} saves {narration.record_change(@cluster.store.record)}")
-  }
+  if @cluster.store.record.version != old_version { @tell_of_save(client) }
 
   if narration.status(@cluster, client) is some(status) and status != old_status {
     @tell("{narration.name(client)} {status.words()}")
+  }
+}
+
+fn Simulation.tell_of_save(edit self, client: Client) {
+  if client != :repairer {
+    @tell("{narration.name(client)} saves {narration.record_change(@cluster.store.record)}")
+  } else if @scenario.trace {
+    @tell("repairer saves {narration.saved_move(@cluster)}")
   }
 }
 
