@@ -510,3 +510,69 @@ test "--lost-after does nothing without --repair, and --help has both" with scen
     expect help.contains("\n  --repair  ") and help.contains("\n  --lost-after TIME  ")
   })
 }
+
+// Runs a scenario with and without --repair. Returns the two printouts, if the log was sealed.
+fn check_repair(scenario: Scenario) -> (Printout, Printout)? {
+  arguments = "{arguments_for(scenario)} --lost-after {scenario.lost_after.ms()}ms --map"
+  plain = run_command(arguments)
+  result = run_command("{arguments} --repair")
+  if plain.exit_code == 1 {
+    expect result == plain
+    return none
+  }
+
+  (before, after) = (Printout(plain.stdout), Printout(result.stdout))
+  cluster = final_cluster(Scenario { ..scenario, repair: true })
+  after.expect_true_repair(before, cluster, scenario.copies)
+  after.expect_no_holes(scenario.copies, scenario.acks)
+  expect result.stderr == ""
+  expect result.exit_code == if after.count_short(scenario.copies) > 0 { 3 } else { 0 }
+  (before, after)
+}
+
+test "what a repair prints is true, and there's no hole wherever it stops" (seed: u64)
+    with scenarios {
+  patience = each(Duration.from_ms(Int(60 + seed % 200)), 1m)
+  lost_after = Duration.from_ms(Int(1 + seed % 97))
+  with_tool(() => {
+    _ = check_repair(Scenario { ..printed_scenario(seed), patience, lost_after })
+  })
+}
+
+// Returns the lines that the repair printed.
+fn check_repair_of_dead_nodes(seed: u64) -> List<Text> {
+  scenario = Scenario { ..random_scenario(seed), outage: 1h, patience: 10s }
+  (before, after) = check_repair(scenario) else return []
+  after.expect_best_repair(before, scenario.copies, scenario.nodes)
+  after.repair
+}
+
+test "with nodes dead for good, a repair ends as a plain model says" (seed: u64) with scenarios {
+  with_tool(() => { _ = check_repair_of_dead_nodes(seed) })
+}
+
+test "the model agrees on fixed runs, which have each way that a range can end up" with scenarios {
+  set_time_limit(120s)
+  with_tool(() => {
+    var endings = Set<Text>()
+    for seed in 0..400 {
+      lines = check_repair_of_dead_nodes(u64(seed))
+      for at in 1..lines.size {
+        is_same_range = lines[at].cut(':').0 == lines[at - 1].cut(':').0
+        endings.add(
+          if lines[at].contains(" moved ") {
+            "moved"
+          } else if is_same_range {
+            "moved, but short"
+          } else if lines[at].ends_with(" 0 unreadable") {
+            "no spare"
+          } else {
+            "unreadable"
+          }
+        )
+      }
+    }
+
+    expect endings.size == 4
+  })
+}

@@ -3,17 +3,19 @@
 import ./cluster { Cluster }
 import ./layout { EntryId }
 
-data Range { entries: List<Int>, is_open_ended: Bool, group: List<Int> }
+data Range { name: Text, entries: List<Int>, is_open_ended: Bool, group: List<Int> }
 
 // `marks` has the character below each node's number.
 data Row { marks: List<u8>, note: Text }
 
 pub type Printout {
   story: List<Text>,
+  legend: Text,
   rows: List<Row>,
   heading: Text,
   ranges: List<Range>,
   totals: List<Text>,
+  pub repair: List<Text>,
 }
 
 pub fn Printout.new(stdout: Str) -> Printout {
@@ -26,12 +28,15 @@ pub fn Printout.new(stdout: Str) -> Printout {
   expect blocks.all(block => not block.is_empty())
   if stdout.starts_with("Copies ") { blocks.insert(0, []) }
   [story, map, placement, totals] = blocks else panic("three blocks follow the story, with --map")
+  repair_starts = totals.find_where(line => line.starts_with("Repair: ")) else totals.size
   Printout {
     story: story.map(line => "{line.cut_text(" ms  ").1 else panic("a line has a time")}"),
+    legend: map[0],
     rows: read_rows(map[1], map[2..]),
     heading: placement[0],
     ranges: placement[1..].map(line => read_range(line)),
-    totals,
+    totals: totals[..repair_starts],
+    repair: totals[repair_starts..],
   }
 }
 
@@ -53,7 +58,7 @@ fn read_range(line: Str) -> Range {
     else => panic("{range} isn't a range")
   }
 
-  Range { entries, is_open_ended: range.contains("from"), group }
+  Range { name: range.trim(), entries, is_open_ended: range.contains("from"), group }
 }
 
 // Goes by position, so a mark that's out of line with its node's number is misread.
@@ -76,6 +81,7 @@ pub fn Printout.expect_true_of(self, cluster: Cluster) {
   @expect_true_map(cluster)
   @expect_true_totals(cluster)
   @expect_true_story(cluster)
+  expect @repair.is_empty()
 }
 
 fn sealed_length(cluster: Cluster) -> EntryId? {
@@ -165,6 +171,10 @@ fn Printout.expect_true_story(self, cluster: Cluster) {
   expect @story.filter(line => line.contains(" accepts ")).sorted() == accepted.sorted()
 }
 
+fn stripe(group: [Int], copies: Size, entry: Int) -> List<Int> {
+  numbers(entry, entry + copies).map(place => group[place % group.size])
+}
+
 // Goes by the output alone: whoever looks for an entry where the placement says finds it in the
 // map.
 pub fn Printout.expect_no_holes(self, copies: Size, acks: Size) {
@@ -173,8 +183,104 @@ pub fn Printout.expect_no_holes(self, copies: Size, acks: Size) {
     for entry in range.entries {
       expect entry == next
       next += 1
-      stripe = numbers(entry, entry + copies).map(place => range.group[place % range.group.size])
-      expect Set.of(stripe).count(node => @rows[entry].marks[node] != '.') >= acks
+      expect Set.of(stripe(range.group, copies, entry))
+          .count(node => @rows[entry].marks[node] != '.')
+        >= acks
     }
   }
+}
+
+// The rest checks a repair by the ticket's words, against what the same run prints without one.
+
+// By the story, the node is down at the end.
+fn Printout.is_down(self, node: Int) -> Bool {
+  @story.last_where(line => line.starts_with("node {node} ")) == "node {node} goes down"
+}
+
+// For each of a range's entries, how many of the nodes that are named for it are up and hold it.
+fn Printout.working_copies(self, range: Range, copies: Size) -> List<Int> {
+  range.entries.map(entry => {
+    stripe(range.group, copies, entry)
+      .count(node => not @is_down(node) and @rows[entry].marks[node] != '.')
+  })
+}
+
+pub fn Printout.count_short(self, copies: Size) -> Int {
+  @ranges.flat_map(range => @working_copies(range, copies)).count(working => working < copies)
+}
+
+pub fn Printout.expect_true_repair(self, plain: Printout, cluster: Cluster, copies: Size) {
+  @expect_true_placement(cluster)
+  @expect_true_map(cluster)
+  expect @legend == plain.legend.replace("):", ", c copied by the repairer):")
+  expect @totals == plain.totals
+  expect @story[..plain.story.size] == plain.story
+  expect @story[plain.story.size..].all(line => line.ends_with(" comes back"))
+  expect @ranges.map(range => range.entries) == plain.ranges.map(range => range.entries)
+  for entry, row in @rows {
+    for node, mark in row.marks {
+      was = plain.rows[entry].marks[node]
+      expect mark == was or (was == '.' and mark == 'c' and row.note != "past the end")
+    }
+  }
+
+  var lines: List<Text> = [
+    "Repair: {plain.count_short(copies)} short before, {@count_short(copies)} short after",
+  ]
+  for at, range in @ranges {
+    old_group = plain.ranges[at].group
+    if range.group != old_group {
+      nodes = old_group.map(node => "{node}").join(" ")
+      lines.push(
+        "  {range.name}: moved from {if old_group.size == 1 { "node" } else { "nodes" }} {nodes}"
+      )
+    }
+
+    working = @working_copies(range, copies)
+    short = working.count(count => count < copies)
+    unreadable = working.count(count => count == 0)
+    if short > 0 {
+      lines.push("  {range.name}: {short} short, {unreadable} unreadable")
+    }
+  }
+
+  expect @repair == lines
+}
+
+// Where a range ends up, if the nodes that are down stay down and no others are ever lost.
+fn Printout.group_after_repair(self, range: Range, copies: Size, node_count: Size) -> List<Int> {
+  if @working_copies(range, copies).has(0) { return range.group }
+
+  named = range.entries.flat_map(entry => stripe(range.group, copies, entry))
+  var spares =
+    numbers(0, node_count).filter(node => not range.group.has(node) and not @is_down(node))
+  range.group.map(node => {
+    if @is_down(node) and named.has(node) and not spares.is_empty() {
+      spares.remove(0)
+    } else {
+      node
+    }
+  })
+}
+
+fn Printout.version(self) -> Int {
+  number(@heading.words().get(3) else panic("it has a version"))
+}
+
+// With such nodes, the ticket leaves only one outcome.
+pub fn Printout.expect_best_repair(self, plain: Printout, copies: Size, node_count: Size) {
+  var moves = 0
+  for at, range in @ranges {
+    before = plain.ranges[at]
+    expect range.group == plain.group_after_repair(before, copies, node_count)
+    if range.group != before.group { moves += 1 }
+
+    had = plain.working_copies(before, copies)
+    for index, working in @working_copies(range, copies) {
+      up = stripe(range.group, copies, range.entries[index]).count(node => not @is_down(node))
+      expect working == if had[index] > 0 { up } else { 0 }
+    }
+  }
+
+  expect @version() == plain.version() + moves
 }
