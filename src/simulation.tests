@@ -442,3 +442,76 @@ test "a repair follows the same run, and then only the repairer acts and nodes c
     expect step.story.all(line => line.contains("repairer") or line.ends_with(" comes back"))
   }
 }
+
+// The copy that a step tells the repairer of, if any.
+fn copy_reported(step: Step) -> (NodeId, Size)? {
+  arrival = try step.arrival
+  :reply(:repairer, :node(node, :found(entry, _) | :copied(entry))) =
+    arrival.packet else return none
+  if arrival.is_lost { none } else { (node, entry) }
+}
+
+test "a repair has --patience afresh, and again for each copy that it learns of and each move" (
+  seed: u64,
+) {
+  scenario = Scenario { ..impatient_scenario(seed), lost_after: 50ms }
+  plain = history(scenario)
+  steps = history(Scenario { ..scenario, repair: true })[plain.size..]
+  start = steps.first()?.at else return
+  expect 0s <= start - plain[plain.size - 1].at <= scenario.patience
+
+  var known = Set<(NodeId, Size)>(), last_progress = start
+  for step in steps {
+    expect step.at - last_progress <= scenario.patience
+    is_new_copy = copy_reported(step) is some(held) and known.add(held)
+    if is_new_copy or step.story.any(line => line.starts_with("repairer saves")) {
+      last_progress = step.at
+    }
+  }
+
+  // An unfinished repairer has a timeout every 25 ms, and the next one would have been too late.
+  has_finished = run(Scenario { ..scenario, repair: true }).repairer.is_finished()
+  expect has_finished or steps[steps.size - 1].at + 25ms - last_progress > scenario.patience
+}
+
+test "a node that comes back just after --patience ended the run is back for the repair" {
+  var found = 0
+  for seed in 0..1000 {
+    scenario = Scenario { ..impatient_scenario(u64(seed)), failures: 1, outage: 1h }
+    var simulation = Simulation(scenario)
+    while simulation.step() {}
+    if simulation.is_over() or simulation.cluster.store.record.seal() is none { continue }
+    [node] = simulation.down.keys() else continue
+
+    // With this outage, the node's return is the first event that's too late for the run.
+    back = simulation.last_progress + scenario.patience + 1us
+    outage = back - (time_of(history(scenario), "node {node} goes down") else panic("it's down"))
+    steps = history(Scenario { ..scenario, outage, repair: true })
+    expect time_of(steps, "node {node} comes back") == back
+    found += 1
+  }
+
+  expect found > 0
+}
+
+// When the repairer sent its requests to a node, in order.
+fn times_asked(steps: [Step], node: NodeId) -> List<Duration> {
+  steps
+    .filter_map(step => {
+      arrival = try step.arrival
+      :request(:repairer, :node(asked, _)) = arrival.packet else return none
+      if asked == node { some(step.at - arrival.delay) } else { none }
+    })
+    .sorted()
+}
+
+test "a dead node is asked every 25 ms, and is lost once that has gone on for --lost-after" {
+  lost_after = each(60ms, 75ms, 76ms, 2s)
+
+  // Node 1 is dead, and node 4 is the first spare. It holds nothing, so it's only asked as a spare.
+  scenario = Scenario { seed: 5, entries: 8, readers: 1, failures: 1, outage: 1h, loss: 0 }
+  steps = history(Scenario { ..scenario, repair: true, lost_after })
+  dead = times_asked(steps, 1)
+  expect lost_after <= times_asked(steps, 4)[0] - dead[0] < lost_after + 50ms
+  for at in 2..dead.size { expect dead[at] - dead[at - 1] == 25ms }
+}

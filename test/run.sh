@@ -51,6 +51,7 @@ expect_sound_seal
 expect_exit 0 --entries 1000000 --nodes 10 --group 10 --copies 10 --map
 expect_sound_seal
 expect_exit 1 --loss 100 --patience 24h
+expect_exit 3 --seed 12 --entries 30 --outage 1000h --repair --patience 24h --lost-after 24h
 
 expect_exit 1 --loss 100
 expect_exit 2 --acks 4

@@ -1,0 +1,25 @@
+#!/bin/sh
+# Tests that the built program, $PROGRAM, repairs a million entries in seconds.
+set -e
+
+# Prints the CPU seconds that a run takes, which a busy machine hardly changes.
+cpu_seconds() {
+  ("$PROGRAM" "$@" > out && times > used) || return 1
+  tail -n 1 used | tr 'ms,' '  .' | awk '{ print ($1 + $3) * 60 + $2 + $4 }'
+}
+
+# A run takes under five times as long with the repair, so the limit leaves room for noise.
+expect_cheap_repair() {
+  plain=$(cpu_seconds "$@")
+  seconds=$(cpu_seconds "$@" --repair)
+  grep -q '^Repair: [0-9]\{6\} short before, 0 short after$' out && grep -q 'moved from' out ||
+    { echo "$*: not the repair that was expected"; tail out; exit 1; }
+  awk "BEGIN { exit !($seconds < 12 * $plain) }" ||
+    { echo "$*: took $seconds s, against $plain s with no repair"; exit 1; }
+}
+
+one_dead_node="--failures 1 --outage 1000h"
+expect_cheap_repair $one_dead_node --entries 1000000
+
+# Here the swaps leave over a thousand ranges to move.
+expect_cheap_repair $one_dead_node --entries 500000 --loss 30
