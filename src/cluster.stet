@@ -8,6 +8,7 @@ import ./messages { Reply, Request }
 import ./metadata { Record, Seal, Store }
 import ./network { Client, Network, Packet, PacketId }
 import ./reader { Reader }
+import ./repair { Repair }
 import ./repairer { Repairer }
 import ./replication { Receipt, has_quorum }
 import ./search { Search }
@@ -24,6 +25,9 @@ pub type Cluster {
 
   // The record as the writer left it, before any reader changed it.
   last_open: ProofOnly<Record>,
+
+  // Once the log is sealed, the record as the winning reader left it, before any repair.
+  first_sealed: ProofOnly<Record>,
 }
   claim @world().is_sound()
   claim every _, packet in @network.packets { @world().allows(packet) }
@@ -35,6 +39,11 @@ pub type Cluster {
       and (old @writer.entries).is_prefix_of(@writer.entries)
       and @writer.acknowledged() >= (old @writer).acknowledged()
   }
+  claim every method {
+    (old @store).record.state is not :sealed(_)
+      or is_safely_moved(old @store.record, @store.record, @nodes)
+  }
+  claim every method except [deliver, serve] { @store.record == old @store.record }
   claim every method except [append] { @writer.entries == old @writer.entries }
   claim every method { keeps_every_copy(old @nodes, @nodes) }
   claim every method { keeps_the_writer_out(old @nodes, @nodes) }
@@ -60,6 +69,7 @@ pub fn Cluster.new(
     repairer: Repairer(node_count, lost_after),
     network: Network(),
     last_open: proof_only(store.record),
+    first_sealed: proof_only(store.record),
   }
 }
 
@@ -77,6 +87,7 @@ pub fn Cluster.time_out(edit self, client: Client) {
     :repairer => @repairer.on_timeout()
   }
 
+  proof if @repairer.repair is some(repair) { pending_move_is_allowed(@world(), repair) }
   @network.send_requests(client, requests)
 }
 
@@ -87,6 +98,12 @@ pub fn Cluster.deliver(edit self, id: PacketId) {
       and (old @nodes)[node].is_fenced {
     identical(@nodes, old @nodes)
       and @network.packets.get(old @network.sent) == :reply(:writer, :node(node, :refused))
+  }
+
+  // Only the repairer changes a sealed record.
+  claim if (old @store).record.state is :sealed(_)
+      and (old @network.packets).get(id) is not some(:request(:repairer, _)) {
+    @store.record == old @store.record
   }
 
   match copy @network.packets[id] {
@@ -100,12 +117,14 @@ pub fn Cluster.discard(edit self, id: PacketId) { @network.discard(id) }
 fn Cluster.serve(edit self, client: Client, request: Request) {
   proved require @world().allows(:request(client, request))
 
+  spec was_sealed = @store.record.state is :sealed(_)
   reply: Reply = match request {
     :node(node, asked) => :node(node, @nodes[node].handle(asked))
     :store(asked) => :store(@store.handle(asked))
   }
 
   if @store.record.state == :open { @last_open = proof_only(@store.record) }
+  @first_sealed = proof_only(if was_sealed { @first_sealed } else { @store.record })
   @network.send(:reply(client, reply))
 }
 
@@ -115,8 +134,14 @@ fn Cluster.answer(edit self, client: Client, reply: Reply) {
   requests = match client {
     :writer => @writer.on_reply(reply)
     :reader(id) => @readers[id].on_reply(reply)
-    :repairer => @repairer.on_reply(reply)
+    :repairer => return @answer_repairer(reply)
   }
 
   @network.send_requests(client, requests)
+}
+
+fn Cluster.answer_repairer(edit self, reply: Reply) {
+  proved require @world().allows_reply(reply)
+
+  @network.send_requests(:repairer, @repairer.on_reply(reply))
 }

@@ -42,20 +42,26 @@ pub proof fn the_sealed_log_has_no_holes(cluster: Cluster, entry: EntryId) {
   require cluster.store.record.state is :sealed(seal) and entry < seal.length
   claim cluster.is_safe(entry)
 
-  seal_is_from_search(cluster)
-  if cluster.winning_search() is some(search) {
-    spec replication = search.replication
-    if entry < replication.start {
-      appended_is_safe(cluster, entry)
-    } else {
-      prove has_quorum(replication.layout, replication.receipts, entry)
-      count_grows(
-        replication.layout.nodes_for(entry),
-        node => replication.receipts.has(Receipt { node, entry }),
-        node => cluster.holds(node, entry),
-      )
+  was_safe_at_the_seal(cluster, entry)
+  count_grows_by_place(
+    cluster.first_sealed.layout.nodes_for(entry),
+    cluster.store.record.layout.nodes_for(entry),
+    node => cluster.holds(node, entry),
+  )
+}
+
+// `after` has the seal and the ranges of `before`. Wherever it names another node for an entry of
+// the log, that node has the entry. Every method of Cluster claims this of a sealed record.
+spec fn is_safely_moved(before: Record, after: Record, nodes: [Node]) -> Bool {
+  before.state is :sealed(seal)
+    and after.state == before.state
+    and after.layout.has_ranges_of(before.layout)
+    and every entry in 0..seal.length {
+      every at, node in after.layout.nodes_for(entry) {
+        node == before.layout.nodes_for(entry)[at]
+          or (node < nodes.size and nodes[node].entries.has(entry))
+      }
     }
-  }
 }
 
 // This holds before the seal as well as after it.
@@ -67,7 +73,7 @@ pub proof fn acknowledged_entries_are_safe(cluster: Cluster, entry: EntryId) {
     no_acknowledged_entry_is_cut_off(cluster)
     the_sealed_log_has_no_holes(cluster, entry)
   } else {
-    appended_is_safe(cluster, entry)
+    appended_is_safe(cluster, cluster.store.record.layout, entry)
   }
 }
 
@@ -103,10 +109,11 @@ spec fn keeps_every_copy(before: [Node], after: [Node]) -> Bool {
   }
 }
 
-// A node is fenced by the time that its answer to a reader is sent, whatever it was asked.
+// A node is fenced by the time that its answer to a reader or the repairer is sent, whatever it was
+// asked.
 pub proof fn an_answer_to_a_reader_fences_the_node(cluster: Cluster) {
   claim every _, packet in cluster.network.packets {
-    if packet is :reply(:reader(_), :node(node, _)) {
+    if packet is :reply(:reader(_) | :repairer, :node(node, _)) {
       node < cluster.nodes.size and cluster.nodes[node].is_fenced
     }
   }

@@ -1,5 +1,5 @@
 // What the nodes have told the repairer about their copies.
-import ./layout { EntryId, NodeId }
+import ./layout { EntryId, Layout, NodeId }
 import ./replication { Receipt }
 import ./storage
 
@@ -22,20 +22,34 @@ pub fn Inventory.has_denied(self, node: NodeId, entry: EntryId) -> Bool {
   @denials.has((node, entry))
 }
 
+// Each node that takes another's place for an entry has said that it holds that entry.
+pub spec fn Inventory.covers(self, entry: EntryId, before: [NodeId], after: [NodeId]) -> Bool {
+  after.size == before.size
+    and every at, node in after { node == before[at] or @receipts.has(Receipt { node, entry }) }
+}
+
+pub spec fn Inventory.allows_move(self, before: Layout, after: Layout, length: Size) -> Bool {
+  after.has_ranges_of(before) and every entry in 0..length {
+    @covers(entry, before.nodes_for(entry), after.nodes_for(entry))
+  }
+}
+
+// Of what's new since `before`, it believes only what this reply told it. It has forgotten no copy.
+pub spec fn Inventory.follows(self, before: Inventory, node: NodeId, reply: storage.Reply) -> Bool {
+  (every entry, payload in @payloads {
+    before.payloads.get(entry) == payload or reply == :found(entry, payload)
+  })
+    and (every receipt in @receipts {
+      before.receipts.has(receipt)
+        or (receipt.node == node
+          and reply is :found(entry, _) | :copied(entry)
+          and entry == receipt.entry)
+    })
+    and every receipt in before.receipts { @receipts.has(receipt) }
+}
+
 pub fn Inventory.on_reply(edit self, node: NodeId, reply: storage.Reply) {
-  // It believes only what a node has told it, and forgets no copy.
-  claim every entry, payload in @payloads {
-    (old @payloads).get(entry) == payload or reply == :found(entry, payload)
-  }
-
-  claim every receipt in @receipts {
-    (old @receipts).has(receipt)
-      or (receipt.node == node
-        and reply is :found(entry, _) | :copied(entry)
-        and entry == receipt.entry)
-  }
-
-  claim every receipt in old @receipts { @receipts.has(receipt) }
+  claim @follows(old self, node, reply)
 
   match reply {
     :found(entry, payload) => {

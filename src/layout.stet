@@ -123,10 +123,26 @@ pub fn Layout.swapped(self, swap: Swap, first: EntryId) -> Layout {
   Layout { quorums: @quorums, segments: Frozen.of(segments) }
 }
 
+// The layouts differ at most in their groups.
+pub spec fn Layout.has_ranges_of(self, other: Layout) -> Bool {
+  @quorums == other.quorums
+    and @segments.size == other.segments.size
+    and every at in 0..@segments.size { @segments[at].first == other.segments[at].first }
+}
+
 // Gives a whole range to another group.
 pub fn Layout.regrouped(self, range: Size, group: [NodeId]) -> Layout {
   require range < @segments.size, group.size == @quorums.group_size
   proved require are_distinct(group)
+  claim result.has_ranges_of(self)
+  claim every entry: EntryId {
+    result.nodes_for(entry)
+      == if @range_of(entry) == range {
+        nodes_in(group, @quorums.copies, entry)
+      } else {
+        @nodes_for(entry)
+      }
+  }
 
   var segments = copy @segments.value
   segments[range] = Frozen.of(Segment { first: segments[range].first, group })

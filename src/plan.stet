@@ -1,7 +1,7 @@
 // Where one range of a sealed log should go, given the nodes that are lost, and when it may go
 // there.
 import ./inventory { Inventory }
-import ./layout { EntryId, Layout, NodeId, are_distinct, stripe_of }
+import ./layout { EntryId, Layout, NodeId, are_distinct, nodes_in, stripe_of }
 
 pub type Plan {
   // The group that the range is to move to, if it's to move.
@@ -65,6 +65,8 @@ pub fn Plan.try_move(
   inventory: Inventory,
   lost: Set<NodeId>,
 ) -> Layout? {
+  claim if result is some(moved) { inventory.allows_move(layout, moved, length) }
+
   group = try @group
 
   // This is asked at every timeout, so it starts with the entries that are likeliest to be missing.
@@ -91,6 +93,11 @@ fn is_in_place(
   inventory: Inventory,
   lost: Set<NodeId>,
 ) -> Bool {
+  require group.size == layout.quorums.group_size
+  claim if result {
+    inventory.covers(entry, layout.nodes_for(entry), nodes_in(group, layout.quorums.copies, entry))
+  }
+
   old_nodes = layout.stripe(entry)
   for at, node in stripe_of(group, layout.quorums.copies, entry) {
     is_excused = node == old_nodes[at] and lost.has(node)

@@ -51,6 +51,8 @@ pub fn Plans.next_move(
   inventory: Inventory,
   lost: Set<NodeId>,
 ) -> Move? {
+  claim if result is some(move) { inventory.allows_move(layout, move.layout, length) }
+
   for range, edit plan in @by_range {
     if plan.try_move(layout, range, length, inventory, lost) is some(moved) {
       return Move { range, layout: moved }

@@ -26,8 +26,12 @@ pub type Repair {
   // node that isn't answering is listed there for as long as a plan needs it.
   errands: Errands,
 }
+  claim if @pending is some(move) { @inventory.allows_move(@record.layout, move.layout, @length) }
 
 pub fn Repair.new(take record: Record, length: Size, node_count: Size, lost_after: Size) -> Repair {
+  claim result.record == old record and result.length == length and result.pending is none
+  claim result.inventory.receipts.is_empty() and result.inventory.payloads.is_empty()
+
   var errands = Errands()
   for entry in 0..length {
     for node in record.layout.stripe(entry) { errands.add(node, entry) }
@@ -41,8 +45,25 @@ pub fn Repair.is_finished(self) -> Bool {
   @errands.is_empty() and @plans.outdated.is_empty() and @pending is none
 }
 
+// It copies only what it has read, and proposes only its pending move.
+pub spec fn Repair.may_send(self, request: Request) -> Bool {
+  match request {
+    :node(_, :fence | :read(_)) => true
+    :node(_, :copy(entry, payload)) => @inventory.payloads.get(entry) == payload
+    :store(:replace(record)) => @pending is some(move)
+      and record.version == @record.version + 1
+      and record.state == @record.state
+      and record.layout == move.layout
+    else => false
+  }
+}
+
 // Moves are only planned and proposed here, so a burst of answers costs one new plan for a range.
 pub fn Repair.on_timeout(edit self) -> List<Request> {
+  // Silence is never taken for a copy.
+  claim identical(@inventory, old @inventory) and @record == old @record and @length == old @length
+  claim every request in result { @may_send(request) }
+
   for node in @errands.nodes() {
     if @contacts.on_timeout(node) { @plans.on_change(node) }
   }
@@ -58,6 +79,9 @@ pub fn Repair.on_timeout(edit self) -> List<Request> {
 // Asks whatever is unanswered. A node that isn't answering may be dead for good, so it's only sent
 // a fence.
 pub fn Repair.requests(edit self) -> List<Request> {
+  claim identical(self, Repair { ..old self, errands: @errands })
+  claim every request in result { @may_send(request) }
+
   @errands.put_all_back()
   var requests = List<Request>()
   for node in @errands.nodes() {
@@ -85,6 +109,10 @@ pub fn Repair.on_record(edit self, record: Record) {
 }
 
 pub fn Repair.on_reply(edit self, node: NodeId, reply: storage.Reply) -> List<Request> {
+  claim @inventory.follows(old @inventory, node, reply)
+  claim @record == old @record and @length == old @length
+  claim every request in result { request is :node(_, _) and @may_send(request) }
+
   is_first_read = reply is :found(entry, _) and not @inventory.payloads.has(entry)
   @inventory.on_reply(node, reply)
   if @contacts.on_answer(node) { @plans.on_change(node) }
@@ -97,6 +125,8 @@ pub fn Repair.on_reply(edit self, node: NodeId, reply: storage.Reply) -> List<Re
 }
 
 fn Repair.plan_again(edit self, range: Size) {
+  claim identical(self, Repair { ..old self, plans: @plans, errands: @errands })
+
   layout = @record.layout
   old_plan = @plans.update(range, Plan(layout, range, @length, @node_count, @contacts.lost))
   for node in old_plan.needed {
@@ -134,6 +164,9 @@ fn Repair.planned_stripe(self, entry: EntryId) -> List<NodeId> {
 
 // Gives an entry that has just been read to the nodes that were waiting for it.
 fn Repair.hand_out(edit self, entry: EntryId) -> List<Request> {
+  claim identical(self, Repair { ..old self, errands: @errands })
+  claim every request in result { request is :node(_, _) and @may_send(request) }
+
   named = @record.layout.stripe(entry)
   waiting = named.filter(node => @inventory.has_denied(node, entry))
     + @planned_stripe(entry).filter(node => not named.has(node))
@@ -147,6 +180,9 @@ fn Repair.hand_out(edit self, entry: EntryId) -> List<Request> {
 }
 
 fn Repair.fill_window(edit self, node: NodeId) -> List<Request> {
+  claim identical(self, Repair { ..old self, errands: @errands })
+  claim every request in result { request is :node(_, _) and @may_send(request) }
+
   var requests = List<Request>()
   while @errands.next(node) is some(entry) {
     if @request_for(node, entry) is some(request) {
@@ -161,6 +197,8 @@ fn Repair.fill_window(edit self, node: NodeId) -> List<Request> {
 
 // What there is to ask a node about an entry, if anything. A spare is never read from.
 fn Repair.request_for(self, node: NodeId, entry: EntryId) -> storage.Request? {
+  claim if result is some(request) { @may_send(:node(node, request)) }
+
   if @inventory.has_copy(node, entry) { return none }
   if @record.layout.stripe(entry).has(node) {
     if not @inventory.has_denied(node, entry) { return :read(entry) }

@@ -19,6 +19,10 @@ pub fn Repairer.copies_known(self) -> Size {
 // Returns the requests to send. The first timeout starts the repair, and later ones repeat whatever
 // is unanswered.
 pub fn Repairer.on_timeout(edit self) -> List<Request> {
+  claim every request in result {
+    request == :store(:fetch) or @repair is some(repair) and repair.may_send(request)
+  }
+
   if edit @repair is some(repair) { repair.on_timeout() } else { [:store(:fetch)] }
 }
 
