@@ -260,7 +260,6 @@ proof fn was_safe_at_the_seal(cluster: Cluster, entry: EntryId) {
     if entry < replication.start {
       appended_is_safe(cluster, layout, entry)
     } else {
-      prove has_quorum(replication.layout, replication.receipts, entry)
       count_grows(
         replication.layout.nodes_for(entry),
         node => replication.receipts.has(Receipt { node, entry }),
