@@ -52,7 +52,7 @@
   nothing more, and their packets that were on their way never arrive.
 - The repairer takes no copy on trust, so it waits for a silent node that holds all its entries, too.
 - It sends a node only a fence until that node answers, and again while it's lost. Any other node is
-  asked about at most 64 entries at a time.
+  asked about at most 64 entries at a time, or fewer while it's asking over 512 nodes.
 - It finds nodes lost, picks spares and proposes a move at its 25 ms timeouts, one range at a time. So
   a node is lost up to 50 ms after `--lost-after`, and never sooner.
 - A spare isn't asked until it's picked, so a dead one can take another `--lost-after` to be lost.

@@ -2,8 +2,12 @@
 // silent one holds up no other.
 import ./layout { EntryId, NodeId }
 
-// A node is asked about this many entries at once, which also limits what a timeout repeats.
-const window = 64
+// A node is asked about at most this many entries at once, which also limits what a timeout
+// repeats.
+const max_window = 64
+
+// Very many nodes share this many instead, since a crowded network is slow to simulate.
+const all_windows = 32_768
 
 type Queue { waiting: Deque<EntryId> = Deque(), asked: Set<EntryId> = Set() }
 
@@ -26,7 +30,10 @@ pub fn Errands.drop(edit self, node: NodeId) { _ = @queues.swap_remove(node) }
 // The next entry to ask a node about, if its window has room. The entry stays in the window until
 // it's finished or put back. A node with nothing left is taken off the list.
 pub fn Errands.next(edit self, node: NodeId) -> EntryId? {
-  edit queue = @queues.get(node) else return none
+  if not @queues.has(node) { return none }
+
+  window = min(max_window, all_windows.ceil_div(@queues.size))
+  edit queue = @queues[node]
   while queue.asked.size < window and queue.waiting.pop_front() is some(entry) {
     if queue.asked.add(entry) { return entry }
   }

@@ -37,3 +37,10 @@ test "an entry is in the window only once, and a node is listed until its last i
   errands.finish(2, 5)
   expect errands.next(2) is none and errands.is_empty()
 }
+
+test "very many nodes have smaller windows, but each has room for an entry" {
+  (nodes, window) = each((512, 64), (10_000, 4), (40_000, 1))
+  var errands = hundred_errands()
+  for node in 1..nodes { errands.list(node) }
+  expect errands.fill_window(0).size == window
+}

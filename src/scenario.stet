@@ -32,11 +32,10 @@ pub data Scenario {
   outage: Span = 1s,               // how long a node stays down
   loss: Percent = 5,               // percent of packets that are lost
   patience: Patience = 1m,         // simulated time without progress that ends the run
-  // once the log is sealed, restore its copies and move ranges off lost nodes
-  repair: Bool = false,
-  lost_after: Patience = 2s,  // how long a node can leave the repairer unanswered before it's lost
-  trace: Bool = false,        // print each packet as it arrives or is lost
-  map: Bool = false,          // print which nodes hold each entry
+  repair: Bool = false,            // after the seal, restore copies and replace lost nodes
+  lost_after: Patience = 2s,       // how long the repairer asks a silent node before it's lost
+  trace: Bool = false,             // print each packet as it arrives or is lost
+  map: Bool = false,               // print which nodes hold each entry
 }
   where acks <= copies, "--acks can't be more than --copies",
     copies <= group, "--copies can't be more than --group",
