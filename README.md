@@ -3,7 +3,7 @@
 Simulates the sealing of a striped log. A writer spreads each entry over a few of many storage nodes,
 and swaps out the nodes that fail. When it seems dead, several readers race to fence it out, find
 where the log ends, and seal it in a versioned record. The network loses, repeats, delays and
-reorders packets.
+reorders packets. With `--repair`, a repairer then restores the copies that the log is short of.
 
 ## Running it
 
@@ -48,9 +48,56 @@ In this run, two readers find different ends, and all three accept the one that 
     tmp/sealog --entries 1 --readers 1 --trace    # every packet
     tmp/sealog --seed 2 --failures 4 --outage 1h  # too few nodes answer, so nobody seals
 
-It exits with 0 if the log was sealed, 1 if it wasn't, and 2 if an option is wrong. An unsealed run
-says how far its recovery got before `--patience` ran out. The runtime exits with 101 for a panic or
-lost output, 102 if it's refused memory, and 141 for a closed pipe.
+It exits with 0 if the log was sealed, 1 if it wasn't, 2 if an option is wrong, and 3 if a repair left
+an entry short. An unsealed run says how far its recovery got before `--patience` ran out. The runtime
+exits with 101 for a panic or lost output, 102 if it's refused memory, and 141 for a closed pipe.
+
+### Repairing the sealed log
+
+A seal only needs `--acks` copies of each entry, and some of those may be on dead nodes. `--repair`
+restores every copy, and moves ranges off the nodes that are lost. The run is the same up to where it
+would have ended, and if the log is sealed by then, one repairer starts. An unsealed run prints and
+exits as it does without `--repair`.
+
+Like a reader, the repairer learns only by messages over the faulty network, repeats them every 25 ms,
+and fences the nodes that it reaches. No new failure starts, but nodes come back as usual. It goes on
+until nothing is left to do, or `--patience`, counted afresh, runs out. Progress is learning of
+another copy, or moving a range.
+
+- It gives each sealed entry to each of its `--copies` nodes that lacks it, reading from a node that
+  the record names for that entry. Entries past the end are never copied.
+- A node is lost once it has been asked for `--lost-after` without answering, and until it answers.
+  The repairer keeps asking those that it still needs. `--lost-after` is 2s by default, has to be more
+  than 0s, and has no effect without `--repair`.
+- In each range, a lost node that's named for any of its entries gives its place to a spare: the
+  lowest-numbered node outside that range's group that isn't lost. Places are filled from the left. If
+  the spares run out, the other lost nodes stay.
+- A range moves whole, by compare-and-set, in one new version of the record. It moves once each of its
+  entries is on all of its new nodes, apart from lost ones that stay. Ranges are never merged, and
+  empty ones never move.
+- An entry that can't be read keeps its own range from moving, and holds up no other work.
+
+In `--seed 12 --entries 30 --readers 1 --outage 1h --repair`, nodes 0 and 1 stay down:
+
+    Placement, from version 3 of the record:
+      entries 0-26   nodes 0 1 2 3
+      entries 27-28  nodes 4 5 2 3
+
+    Writer: 30 written, 25 acknowledged
+    Reader 0: the last entry is 28
+    Final length: 29, sealed by reader 0
+    Repair: 29 short before, 27 short after
+      entries 0-26: 27 short, 1 unreadable
+      entries 27-28: moved from nodes 4 1 2 3
+
+An entry is *short* if fewer than `--copies` of the nodes that the record names for it are up and hold
+it, and *unreadable* if none is. The counts are from the repair's start and end. A range that moved
+gets a line with its group at the seal, and one that's still short then gets a line of counts. The run
+exits with 3 if any entry is short afterwards, and else with 0.
+
+The placement and the map show the state after the repair, and the map marks the repairer's copies
+`c`. The story gains only nodes coming back. With `--trace`, it also shows the packets and saves of
+"repairer".
 
 ### How large a run can be
 
@@ -60,7 +107,7 @@ lost output, 102 if it's refused memory, and 141 for a closed pipe.
 | `--group` | 10000 |
 | `--readers` | 1000 |
 | `--copies` | 100 |
-| `--patience` | 24h |
+| `--patience`, `--lost-after` | 24h each |
 | `--entries` times `--copies` | 10000000 |
 | `--entries` times `--nodes`, only with `--map` | 10000000 |
 
@@ -71,6 +118,9 @@ Everything is in memory, and a million entries take about 3 seconds and 400 MB. 
 `--entries` times `--copies`, it's 10 to 15 seconds and up to 1.5 GB. A run that's stuck simulates
 every retry, at about 0.1 seconds for each hour of `--patience`.
 
+With `--repair` and one node lost, a million entries take about 8 seconds and 700 MB in all. At the
+cap on `--entries` times `--copies`, it's about 30 seconds and 2 GB.
+
 Some mixes are costly though they're within the caps:
 
 - **Many readers with a large group.** `--nodes 10000 --group 10000 --readers 1000` takes about 50
@@ -79,6 +129,10 @@ Some mixes are costly though they're within the caps:
   hour of `--patience`.
 - **A long run in a large group under heavy loss.** `--nodes 20000 --group 10000 --entries 100000
   --loss 30` takes about 10 seconds and 2.4 GB, and a million entries can use up the machine's memory.
+- **A repair of many copies in a large group.** `--nodes 12000 --group 10000 --entries 1000000
+  --copies 10 --repair` takes about a minute and 2 GB.
+- **A stuck repair with many lost nodes and a long patience.** With 200 of them, it takes about 7
+  seconds for each hour of `--patience`.
 
 ## How it works
 
@@ -97,8 +151,9 @@ entry, so that takes an answer from every node of the last group. One node that'
 seal until it's back, and if `--patience` runs out first, the log stays unsealed. To see it, try
 `--acks 1 --failures 1 --outage 1h`.
 
-The rules for each role are in src/storage.stet, src/metadata.stet, src/writer.stet and
-src/reader.stet. src/cluster.stet connects them, and src/simulation.stet chooses what happens when.
+The rules for each role are in src/storage.stet, src/metadata.stet, src/writer.stet,
+src/reader.stet and src/repairer.stet. src/cluster.stet connects them, and src/simulation.stet chooses
+what happens when.
 
 ## What's proved
 
@@ -109,12 +164,15 @@ src/writer.stet.
 - The sealed log includes every acknowledged entry, even one that's acknowledged after the seal.
 - It has no holes. Each of its entries is on at least `--acks` different nodes of those that the
   record names for it, exactly as it was written. So is each acknowledged entry before the seal.
+  That holds wherever a repair stops.
 - A timeout never ends the search. A log is only sealed where more than `copies - acks` of the next
   entry's nodes are fenced and never took it from the writer. Those are its nodes by the writer's
   last saved placement, whatever a reader has swapped since.
-- Every reader that learns of a seal learns the one in the record, and a sealed record never changes.
-- A node is fenced by the time that it sends any answer to a reader, and no later event unfences it.
-  Whatever the writer then sends it is refused, and changes no disk.
+- Every reader that learns of a seal learns the one in the record.
+- Only the repairer changes a sealed record, and never its length, its sealer or where a range starts.
+  It puts a node in a place only once that node holds every entry of the log that the place is for.
+- A node is fenced by the time that it sends any answer to a reader or the repairer, and no later
+  event unfences it. Whatever the writer then sends it is refused, and changes no disk.
 - No event loses or changes a copy that a node has stored.
 - The writer never proposes a seal. Once it hears a refusal, or sees a record that isn't open, it
   sends and acknowledges nothing more.
@@ -128,7 +186,7 @@ larger is simulated.
 - They're about the simulated cluster. It has no event in which a disk or the store fails, or a
   packet is altered, so they say nothing of those.
 - They say that nothing wrong happens, and not that anything gets done. A cluster that never sealed
-  its log would keep them all.
+  its log, or never repaired it, would keep them all.
 - They don't rule out a panic, which would end the run.
 - They end at the cluster's state, and don't cover how options are read or what's printed.
 
@@ -144,6 +202,13 @@ larger is simulated.
   on random runs, and on runs picked for rare endings, such as a reader's swap or an empty range. The
   rest of the story and the trace's words are checked on fixed cases, or as part of the faults below.
   The reason that's given for an unsealed log is compared with the story.
+- That a repair restores every copy if the nodes come back, even where it takes slow ones for lost.
+  With nodes dead for good, its placement, its count of versions and its working copies are compared
+  with a plain model's. The audit checks that it reads only from named nodes, copies nothing past the
+  end, and moves one range in each version, never an empty one.
+- That a repair leaves the run before it as it was, and that its lines, its map and its exit code are
+  true, wherever `--patience` stops it. Also when a node is lost, and that a million entries take
+  seconds.
 - That no run is refused for a size within the caps, and that a refusal and `--help` name the right
   cap. Tests draw sizes at, below and just over each cap, and run the built program at each one.
 - That an empty line only ever parts two blocks of the output.
@@ -151,7 +216,7 @@ larger is simulated.
   of an outage, that a crashed or stalled client does nothing, and that readers crash in every step
   of a recovery. The shares are measured on fixed seeds, to within four standard deviations.
 - The timing: an entry every 5 ms until the window is full, a retry every 25 ms, when the readers
-  start, and when `--patience` ends a run.
+  start, and when `--patience` ends a run or a repair.
 - That hundreds of swaps in a large group add little time, and that a reader needs no memory for the
   spares that it doesn't use.
 

@@ -1,6 +1,6 @@
-// Connects the nodes, the store and their clients. Each method is one thing that can
-// happen, and the caller chooses their order. A crash needs no method, since it only means that
-// nothing is delivered to someone.
+// Connects the nodes, the store and their clients. Each method is one thing that can happen, and
+// the caller chooses their order. A crash needs no method, since it only means that nothing is
+// delivered to someone.
 part guarantees, proofs/cluster
 
 import ./layout { EntryId, Layout, NodeId, Quorums, are_distinct }
