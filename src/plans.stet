@@ -31,8 +31,6 @@ pub fn Plans.on_change(edit self, node: NodeId) {
   if @needed_by.get(node) is some(ranges) { @outdated.add_all(ranges) }
 }
 
-pub fn Plans.on_move(edit self, range: Size) { @outdated.add(range) }
-
 // Returns the range's old plan.
 pub fn Plans.update(edit self, range: Size, take plan: Plan) -> Plan {
   for node in @by_range[range].needed { _ = @needed_by[node].swap_remove(range) }

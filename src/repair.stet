@@ -3,7 +3,7 @@
 import ./contacts { Contacts }
 import ./errands { Errands }
 import ./inventory { Inventory }
-import ./layout { EntryId, NodeId, stripe_of }
+import ./layout { EntryId, Layout, NodeId, stripe_of }
 import ./messages { Request }
 import ./metadata { Record }
 import ./plan { Plan }
@@ -71,6 +71,7 @@ pub fn Repair.on_timeout(edit self) -> List<Request> {
   for range in @plans.outdated.keys() { @plan_again(range) }
   if @pending is none {
     @pending = @plans.next_move(@record.layout, @length, @inventory, @contacts.lost)
+    if @pending?.range is some(range) { @plan_again(range) }
   }
 
   @requests()
@@ -101,8 +102,7 @@ pub fn Repair.requests(edit self) -> List<Request> {
 
 // Nobody else changes a sealed record, so a later version is the one with the pending move.
 pub fn Repair.on_record(edit self, record: Record) {
-  if record.version > @record.version and @pending is some(move) {
-    @plans.on_move(move.range)
+  if record.version > @record.version and @pending is not none {
     @record = record
     @pending = none
   }
@@ -124,10 +124,16 @@ pub fn Repair.on_reply(edit self, node: NodeId, reply: storage.Reply) -> List<Re
   requests
 }
 
+// The work goes by a pending move as if it were saved, since the record may no longer name the
+// nodes that it replaces.
+fn Repair.layout(self) -> read Layout {
+  if @pending is some(move) { move.layout } else { @record.layout }
+}
+
 fn Repair.plan_again(edit self, range: Size) {
   claim identical(self, Repair { ..old self, plans: @plans, errands: @errands })
 
-  layout = @record.layout
+  layout = copy @layout()
   old_plan = @plans.update(range, Plan(layout, range, @length, @node_count, @contacts.lost))
   for node in old_plan.needed {
     if not @plans.needs(node) { @errands.drop(node) }
@@ -157,7 +163,7 @@ fn Repair.plan_again(edit self, range: Size) {
 
 // The nodes that an entry's plan would put it on, if its range is to move.
 fn Repair.planned_stripe(self, entry: EntryId) -> List<NodeId> {
-  layout = @record.layout
+  layout = @layout()
   group = @plans.by_range[layout.range_of(entry)].group else return []
   stripe_of(group, layout.quorums.copies, entry)
 }
@@ -167,7 +173,7 @@ fn Repair.hand_out(edit self, entry: EntryId) -> List<Request> {
   claim identical(self, Repair { ..old self, errands: @errands })
   claim every request in result { request is :node(_, _) and @may_send(request) }
 
-  named = @record.layout.stripe(entry)
+  named = @layout().stripe(entry)
   waiting = named.filter(node => @inventory.has_denied(node, entry))
     + @planned_stripe(entry).filter(node => not named.has(node))
   var requests = List<Request>()
@@ -200,7 +206,7 @@ fn Repair.request_for(self, node: NodeId, entry: EntryId) -> storage.Request? {
   claim if result is some(request) { @may_send(:node(node, request)) }
 
   if @inventory.has_copy(node, entry) { return none }
-  if @record.layout.stripe(entry).has(node) {
+  if @layout().stripe(entry).has(node) {
     if not @inventory.has_denied(node, entry) { return :read(entry) }
   } else if not @planned_stripe(entry).has(node) {
     return none

@@ -63,7 +63,7 @@ test "a range moves once its spare has the entries, and then the lost node isn't
   sealed = repair.record
   moved = sealed.next(sealed.state, sealed.layout.regrouped(0, [0, 4, 2, 3]))
   for _ in 0..2 {
-    expect repair.on_timeout() == [:node(1, :fence), :store(:replace(moved))]
+    expect repair.on_timeout() == [:store(:replace(moved))]
     repair.on_record(sealed)
   }
 
@@ -86,4 +86,11 @@ test "a spare that's lost is passed over, but is picked again if it answers befo
   expect repair.on_timeout() == fences([1, 4, 5])
   _ = repair.on_reply(4, :fenced(0))
   expect repair.on_timeout() == [:node(1, :fence), :node(4, :copy(0, "a"))]
+}
+
+test "a node that a pending move replaces isn't read from, since the move may be saved already" {
+  var repair = repair_with_lost_node()
+  _ = repair.on_reply(4, :copied(0))
+  expect repair.on_timeout() is [:store(:replace(_))]
+  expect repair.on_reply(1, :fenced(0)).is_empty()
 }

@@ -85,6 +85,10 @@ test "a repair restores every copy, even if it takes slow nodes for lost" (seed:
   expect has_every_copy(run(Scenario { ..random_scenario(seed), repair: true, lost_after }))
 }
 
+test "the repairer once read from a node in this run, just after the store had saved its move" {
+  expect has_every_copy(run(Scenario { ..random_scenario(5001), repair: true, lost_after: 2ms }))
+}
+
 // The tests below check that the faults are the ones that NOTES.md and the options promise. They
 // write the numbers out, so that a change to one of the simulator's constants is noticed.
 
