@@ -1,5 +1,14 @@
 # Notes
 
+## Open question
+**What should `--repair-from N` do when a range that starts before N has to move?** Its ticket wants
+the range moved, and also no reads, copies or waiting for the entries before N. But a range can't be
+split (rule 4), and its spare has to hold every entry that it's named for (rule 8), or the log could
+get a hole (rule 2). The rules win. The tail is what's urgent, so the range still moves, and first
+the spare is given just those earlier entries that its place is for. If one of them can't be read,
+the range stays, and its tail stays short. The other way to keep the rules is never to move such a
+range, which is quicker, but always leaves its tail short.
+
 ## Rules that must always hold
 1. An entry that the writer acknowledged is in the sealed log, even if it was acknowledged after the
    seal.
@@ -17,9 +26,12 @@
 7. A run that's over a cap is refused before anything is simulated, and no run is refused for a size
    within the caps. README.md lists them.
 8. The repairer puts a node in the record only once that node holds every entry that it's named for
-   there.
+   there, even one that's before `--repair-from`.
 9. The repairer reads an entry only from a node that the record names for it, and never copies one
    that's past the end.
+10. A repair's report and exit code tell the truth about the entries from `--repair-from` on,
+    wherever it stops.
+11. A run with `--repair-from 0` prints what it does without that option.
 
 ## Other rules that a user would notice
 - The metadata store is one reliable record with compare-and-set. Only the messages to and from it
@@ -50,16 +62,19 @@
   placement. Trace lines count as story.
 - If `--patience` ends a sealed run, the repair starts at that moment. The writer and the readers do
   nothing more, and their packets that were on their way never arrive.
-- The repairer takes no copy on trust, so it waits for a silent node that holds all its entries, too.
+- The repairer takes no copy on trust, so it waits for a silent node that holds all its entries, too,
+  if any of them is from `--repair-from` on.
 - It sends a node only a fence until that node answers, and again while it's lost. Any other node is
   asked about at most 64 entries at a time, or fewer while it's asking over 512 nodes.
 - It finds nodes lost, picks spares and proposes a move at its 25 ms timeouts, one range at a time. So
   a node is lost up to 50 ms after `--lost-after`, and never sooner.
 - A spare isn't asked until it's picked, so a dead one can take another `--lost-after` to be lost.
-- The repairer still needs a lost node that's named for an entry, or that a range would take as a
-  spare if it answered. While there is one, only `--patience` ends the repair.
+- The repairer still needs a lost node that's named for an entry from `--repair-from` on, or for an
+  earlier one that a planned move takes to a spare, or that a range would take as a spare if it
+  answered. While there is one, only `--patience` ends the repair.
 - A lost node that answers keeps its place, unless the move has been proposed already.
 - A spare is given the entries that can be read, even if their range can't move. Copies stay on a
   spare that's never used, and the map shows them.
 - A range can move more than once. If it ends on its group at the seal, it gets no "moved from" line.
-- A `--lost-after` that's out of range is refused even without `--repair`.
+- A `--lost-after` or `--repair-from` that's out of range is refused even without `--repair`.
+- `--repair-from` has no cap, but a number that's too long to read, from 2^63 on, is out of range.
