@@ -7,9 +7,13 @@ pub type Plan {
   // The group that the range is to move to, if it's to move.
   pub readonly group: List<NodeId>? = none,
 
-  // The nodes that this plan depends on: those that are named for an entry, the spares that it
-  // picked, and the lost nodes that it would rather have picked.
+  // The nodes that this plan depends on: those that are named for an entry from `start` on, the
+  // spares that it picked, the lost nodes that it would rather have picked, and the nodes that the
+  // spares' earlier entries have to be read from.
   pub readonly needed: List<NodeId>,
+
+  // Where the repair starts. An earlier entry only matters if the move names a spare for it.
+  start: EntryId = 0,
 
   // The entry that held up the move when it was last looked at.
   obstacle: EntryId? = none,
@@ -22,12 +26,13 @@ pub fn Plan.new(
   length: Size,
   node_count: Size,
   lost: Set<NodeId>,
+  start: EntryId = 0,
 ) -> Plan {
   old_group = layout.segments[range].group
-  places = named_places(layout, range, length)
+  places = named_places(layout, range, length, start)
   var needed = places.map(place => old_group[place])
   vacant = places.filter(place => lost.has(old_group[place]))
-  if vacant.is_empty() { return Plan { needed } }
+  if vacant.is_empty() { return Plan { needed, start } }
 
   members = Set.of(old_group)
   var group = copy old_group, filled = 0
@@ -42,18 +47,35 @@ pub fn Plan.new(
     filled += 1
   }
 
-  if filled == 0 { Plan { needed } } else { Plan { group, needed } }
+  if filled == 0 { return Plan { needed, start } }
+  needed.append(earlier_sources(layout, range, group, start))
+  Plan { group, needed, start }
 }
 
-// The places that any of a range's entries go to, from the left. A short range may leave some out.
-fn named_places(layout: Layout, range: Size, length: Size) -> List<Size> {
-  first = layout.segments[range].first
+// The places that a range's entries from `start` on go to, from the left. A few entries may leave
+// some out.
+fn named_places(layout: Layout, range: Size, length: Size, start: EntryId) -> List<Size> {
+  first = max(layout.segments[range].first, start)
   entries = layout.end_of(range, length) - first
-  if entries == 0 { return [] }
+  if entries <= 0 { return [] }
 
   size = layout.quorums.group_size
   count = min(size, entries + layout.quorums.copies - 1)
   List.filled_by(count, at => Size((first + at) % size)).sorted()
+}
+
+// The nodes that are named for those entries before `start` that a move to `group` gives a spare.
+fn earlier_sources(layout: Layout, range: Size, group: [NodeId], start: EntryId) -> List<NodeId> {
+  first = layout.segments[range].first
+  var sources = Set<NodeId>()
+
+  // The stripes repeat once they've gone round the group.
+  for entry in first..min(start, first + group.size) {
+    named = layout.stripe(entry)
+    if stripe_of(group, layout.quorums.copies, entry) != named { sources.extend(named) }
+  }
+
+  sources.keys()
 }
 
 // The layout with the range moved, once each of its entries is in place.
@@ -70,12 +92,12 @@ pub fn Plan.try_move(
   group = try @group
 
   // This is asked at every timeout, so it starts with the entries that are likeliest to be missing.
-  if @obstacle is some(entry) and not is_in_place(entry, layout, group, inventory, lost) {
+  if @obstacle is some(entry) and not is_in_place(entry, layout, group, inventory, lost, @start) {
     return none
   }
 
   for entry in reverse layout.segments[range].first..layout.end_of(range, length) {
-    if not is_in_place(entry, layout, group, inventory, lost) {
+    if not is_in_place(entry, layout, group, inventory, lost, @start) {
       @obstacle = entry
       return none
     }
@@ -85,13 +107,14 @@ pub fn Plan.try_move(
 }
 
 // The entry has been read, and is on all its nodes in the new group, apart from lost ones that
-// stay.
+// stay. An entry before `start` only has to be on the nodes that are new to it.
 fn is_in_place(
   entry: EntryId,
   layout: Layout,
   group: [NodeId],
   inventory: Inventory,
   lost: Set<NodeId>,
+  start: EntryId,
 ) -> Bool {
   require group.size == layout.quorums.group_size
   claim if result {
@@ -100,9 +123,9 @@ fn is_in_place(
 
   old_nodes = layout.stripe(entry)
   for at, node in stripe_of(group, layout.quorums.copies, entry) {
-    is_excused = node == old_nodes[at] and lost.has(node)
+    is_excused = node == old_nodes[at] and (entry < start or lost.has(node))
     if not is_excused and not inventory.has_copy(node, entry) { return false }
   }
 
-  inventory.payloads.has(entry)
+  entry < start or inventory.payloads.has(entry)
 }

@@ -1,7 +1,7 @@
 // The plan for each range, and which plans are out of date. A log can have many ranges, so only
 // those that depend on a node are planned again when it's lost or answers.
 import ./inventory { Inventory }
-import ./layout { Layout, NodeId }
+import ./layout { EntryId, Layout, NodeId }
 import ./plan { Plan }
 
 pub type Plans {
@@ -11,10 +11,10 @@ pub type Plans {
 }
 
 // At first no node is lost, so no range is to move.
-pub fn Plans.new(layout: Layout, length: Size, node_count: Size) -> Plans {
+pub fn Plans.new(layout: Layout, length: Size, node_count: Size, start: EntryId = 0) -> Plans {
   var plans = Plans { by_range: [] }
   for range in 0..layout.segments.size {
-    plan = Plan(layout, range, length, node_count, Set())
+    plan = Plan(layout, range, length, node_count, Set(), start)
     for node in plan.needed { plans.needed_by.get_or_insert(node, Set()).add(range) }
     plans.by_range.push(plan)
   }
