@@ -48,12 +48,14 @@ pub type Cluster {
   claim every method { keeps_every_copy(old @nodes, @nodes) }
   claim every method { keeps_the_writer_out(old @nodes, @nodes) }
 
-// The repairer takes a node for lost once it has been silent for `lost_after` timeouts.
+// The repairer takes a node for lost once it has been silent for `lost_after` timeouts, and begins
+// at entry `repair_from`.
 pub fn Cluster.new(
   quorums: Quorums,
   node_count: Size,
   reader_count: Size,
   lost_after: Size,
+  repair_from: Int = 0,
 ) -> Cluster {
   require quorums.group_size <= node_count
   claim result.store.record.layout.quorums == quorums and result.writer.entries.is_empty()
@@ -66,7 +68,7 @@ pub fn Cluster.new(
     store,
     writer,
     readers,
-    repairer: Repairer(node_count, lost_after),
+    repairer: Repairer(node_count, lost_after, repair_from),
     network: Network(),
     last_open: proof_only(store.record),
     first_sealed: proof_only(store.record),

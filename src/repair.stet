@@ -1,5 +1,8 @@
 // The repairer's job, once it has the sealed record: to ask each node for each entry that it's
 // named for, to give it those that it lacks, and to move ranges off the nodes that are lost.
+//
+// It skips the entries before `start`, with one exception. A range moves whole, so a spare has to
+// be given every entry that its place is for, or the log could get a hole.
 import ./contacts { Contacts }
 import ./errands { Errands }
 import ./inventory { Inventory }
@@ -18,6 +21,7 @@ pub type Repair {
 
   // A move that the store hasn't confirmed. It may have been saved, so it's never taken back.
   pub readonly pending: Move? = none,
+  start: EntryId,
   node_count: Size,
   contacts: Contacts,
   plans: Plans,
@@ -28,17 +32,23 @@ pub type Repair {
 }
   claim if @pending is some(move) { @inventory.allows_move(@record.layout, move.layout, @length) }
 
-pub fn Repair.new(take record: Record, length: Size, node_count: Size, lost_after: Size) -> Repair {
+pub fn Repair.new(
+  take record: Record,
+  length: Size,
+  node_count: Size,
+  lost_after: Size,
+  start: EntryId = 0,
+) -> Repair {
   claim result.record == old record and result.length == length and result.pending is none
   claim result.inventory.receipts.is_empty() and result.inventory.payloads.is_empty()
 
   var errands = Errands()
-  for entry in 0..length {
+  for entry in start..length {
     for node in record.layout.stripe(entry) { errands.add(node, entry) }
   }
 
-  plans = Plans(record.layout, length, node_count)
-  Repair { record, length, node_count, contacts: Contacts(lost_after), plans, errands }
+  plans = Plans(record.layout, length, node_count, start)
+  Repair { record, length, start, node_count, contacts: Contacts(lost_after), plans, errands }
 }
 
 pub fn Repair.is_finished(self) -> Bool {
@@ -134,7 +144,7 @@ fn Repair.plan_again(edit self, range: Size) {
   claim identical(self, Repair { ..old self, plans: @plans, errands: @errands })
 
   layout = copy @layout()
-  old_plan = @plans.update(range, Plan(layout, range, @length, @node_count, @contacts.lost))
+  old_plan = @plans.update(range, Plan(layout, range, @length, @node_count, @contacts.lost, @start))
   for node in old_plan.needed {
     if not @plans.needs(node) { @errands.drop(node) }
   }
@@ -154,9 +164,19 @@ fn Repair.plan_again(edit self, range: Size) {
   }
 
   if newcomers.is_empty() { return }
-  for entry in segment.first..layout.end_of(range, @length) {
+  for entry in max(segment.first, @start)..layout.end_of(range, @length) {
     for node in stripe_of(group, layout.quorums.copies, entry) {
       if newcomers.has(node) { @errands.add(node, entry) }
+    }
+  }
+
+  // The earlier entries were skipped, so the ones that a spare needs may have to be read first.
+  for entry in segment.first..@start {
+    named = layout.stripe(entry)
+    spares = @spares_for(entry, named).filter(node => newcomers.has(node))
+    if spares.is_empty() { continue }
+    for node in if @inventory.payloads.has(entry) { spares } else { named } {
+      @errands.add(node, entry)
     }
   }
 }
@@ -168,14 +188,19 @@ fn Repair.planned_stripe(self, entry: EntryId) -> List<NodeId> {
   stripe_of(group, layout.quorums.copies, entry)
 }
 
+// Those of them that aren't among the nodes that are `named` for it already.
+fn Repair.spares_for(self, entry: EntryId, named: [NodeId]) -> List<NodeId> {
+  @planned_stripe(entry).filter(node => not named.has(node))
+}
+
 // Gives an entry that has just been read to the nodes that were waiting for it.
 fn Repair.hand_out(edit self, entry: EntryId) -> List<Request> {
   claim identical(self, Repair { ..old self, errands: @errands })
   claim every request in result { request is :node(_, _) and @may_send(request) }
 
   named = @layout().stripe(entry)
-  waiting = named.filter(node => @inventory.has_denied(node, entry))
-    + @planned_stripe(entry).filter(node => not named.has(node))
+  waiting = named.filter(node => entry >= @start and @inventory.has_denied(node, entry))
+    + @spares_for(entry, named)
   var requests = List<Request>()
   for node in waiting {
     @errands.add(node, entry)
@@ -207,10 +232,16 @@ fn Repair.request_for(self, node: NodeId, entry: EntryId) -> storage.Request? {
 
   if @inventory.has_copy(node, entry) { return none }
   if @layout().stripe(entry).has(node) {
+    if entry < @start and not @is_sought(entry) { return none }
     if not @inventory.has_denied(node, entry) { return :read(entry) }
   } else if not @planned_stripe(entry).has(node) {
     return none
   }
 
   :copy(entry, try @inventory.payloads.get(entry))
+}
+
+// A spare needs the entry, and it hasn't been read yet.
+fn Repair.is_sought(self, entry: EntryId) -> Bool {
+  not @inventory.payloads.has(entry) and not @spares_for(entry, @layout().stripe(entry)).is_empty()
 }

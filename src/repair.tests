@@ -3,9 +3,10 @@ import ./metadata { Seal }
 
 // Entry 0 is on nodes 0, 1 and 2, and entry 1 on nodes 1, 2 and 3. Nodes 4 and 5 are spare, and a
 // node is lost at its third timeout.
-fn new_repair(length: Size) -> Repair {
+fn new_repair(length: Size, start: EntryId = 0) -> Repair {
   open = Record(Quorums { group_size: 4, copies: 3, acks: 2 })
-  Repair(open.next(:sealed(Seal { length, reader: 0 }), open.layout), length, 6, lost_after: 2)
+  sealed = open.next(:sealed(Seal { length, reader: 0 }), open.layout)
+  Repair(sealed, length, 6, lost_after: 2, start: start)
 }
 
 fn fences(nodes: [NodeId]) -> List<Request> { nodes.map(node => Request.node(node, :fence)) }
@@ -93,4 +94,59 @@ test "a node that a pending move replaces isn't read from, since the move may be
   _ = repair.on_reply(4, :copied(0))
   expect repair.on_timeout() is [:store(:replace(_))]
   expect repair.on_reply(1, :fenced(0)).is_empty()
+}
+
+test "no node is asked about an entry before the start, or waited for on its account" {
+  var repair = new_repair(2, start: 1)
+  expect repair.requests() == fences([1, 2, 3])
+  for node in 1..4 {
+    expect repair.on_reply(node, :fenced(0)) == [:node(node, :read(1))]
+  }
+
+  for node in 1..4 { expect repair.on_reply(node, :found(1, "b")).is_empty() }
+  expect repair.is_finished()
+}
+
+// The repair starts at entry 2, which nodes 2 and 0 have. Node 3 has just been lost, and its place
+// is also for entry 1, which is on nodes 1, 2 and 3.
+fn tail_with_lost_node() -> Repair {
+  var repair = new_repair(3, start: 2)
+  for node in [2, 0] { _ = repair.on_reply(node, :found(2, "c")) }
+  for _ in 0..2 { expect repair.on_timeout() == fences([3]) }
+  expect repair.on_timeout()
+    == [:node(3, :fence), :node(4, :fence), :node(1, :fence), :node(2, :read(1))]
+  expect repair.on_reply(4, :fenced(0)) == [:node(4, :copy(2, "c"))]
+  _ = repair.on_reply(4, :copied(2))
+  repair
+}
+
+test "a spare is given its place's earlier entries before the move, and no other node is" {
+  var repair = tail_with_lost_node()
+  expect repair.on_reply(1, :fenced(0)) == [:node(1, :read(1))]
+  expect repair.on_reply(1, :absent(1)).is_empty()
+  expect repair.on_reply(2, :found(1, "b")) == [:node(4, :copy(1, "b"))]
+  expect repair.on_timeout() == [:node(3, :fence), :node(4, :copy(1, "b"))]
+  _ = repair.on_reply(4, :copied(1))
+  expect repair.on_timeout() is [:store(:replace(_))]
+}
+
+test "once a spare has an earlier entry, that entry's silent nodes aren't waited for" {
+  var repair = tail_with_lost_node()
+  _ = repair.on_reply(2, :found(1, "b"))
+  _ = repair.on_reply(4, :copied(1))
+  [:store(:replace(moved))] = repair.on_timeout() else panic("it only proposes the move")
+  repair.on_record(moved)
+  expect moved.layout.current().group == [0, 1, 2, 4] and repair.is_finished()
+}
+
+test "a range stays if an earlier entry that its spare needs can't be read" {
+  var repair = tail_with_lost_node()
+  _ = repair.on_reply(2, :absent(1))
+  for _ in 0..5 { expect repair.on_timeout() == fences([3, 1]) }
+}
+
+test "the earlier entries are skipped again once their move is called off" {
+  var repair = tail_with_lost_node()
+  _ = repair.on_reply(3, :found(2, "c"))
+  expect repair.on_timeout().is_empty() and repair.is_finished()
 }

@@ -3,11 +3,17 @@ import ./messages { Reply, Request }
 import ./metadata { Record }
 import ./repair { Repair }
 
-pub type Repairer { pub readonly repair: Repair? = none, node_count: Size, lost_after: Size }
+pub type Repairer {
+  pub readonly repair: Repair? = none,
+  node_count: Size,
+  lost_after: Size,
+  start: Int,
+}
 
-// The repairer has no clock, so `lost_after` is counted in timeouts.
-pub fn Repairer.new(node_count: Size, lost_after: Size) -> Repairer {
-  Repairer { node_count, lost_after }
+// The repairer has no clock, so `lost_after` is counted in timeouts. The repair begins at entry
+// `start`, which may be past the end.
+pub fn Repairer.new(node_count: Size, lost_after: Size, start: Int) -> Repairer {
+  Repairer { node_count, lost_after, start }
 }
 
 pub fn Repairer.is_finished(self) -> Bool { @repair is some(repair) and repair.is_finished() }
@@ -44,7 +50,7 @@ fn Repairer.on_record(edit self, record: Record) -> List<Request> {
   }
 
   seal = record.seal() else return []
-  var repair = Repair(record, seal.length, @node_count, @lost_after)
+  var repair = Repair(record, seal.length, @node_count, @lost_after, min(@start, seal.length))
   requests = repair.requests()
   @repair = repair
   requests
