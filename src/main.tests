@@ -101,6 +101,9 @@ test "options that make no sense are refused" with scenarios {
     ("--loss 101", "must be 0 to 100"),
     ("--patience 0s", "must be more than 0s"),
     ("--patience soon", "--patience has to be a length of time, such as 250ms"),
+    ("--repair --repair-from -1", "--repair-from must be at least 0"),
+    ("--repair-from -1", "--repair-from must be at least 0"),
+    ("--repair --repair-from 1.5", "--repair-from has to be an integer"),
     ("--nodes many", "--nodes has to be an integer"),
   )
 
@@ -508,6 +511,133 @@ test "--lost-after does nothing without --repair, and --help has both" with scen
     expect run_command("--seed 25 --lost-after 1ms") == CommandResult { stdout: race.utf8_lossy() }
     help = run_command("--help").stdout
     expect help.contains("\n  --repair  ") and help.contains("\n  --lost-after TIME  ")
+  })
+}
+
+test "a repair of the tail moves its range, and leaves an unreadable entry before it alone"
+    with scenarios {
+  arguments = "--seed 12 --entries 30 --readers 1 --outage 1h --repair-from 27"
+  ending = """
+    Placement, from version 3 of the record:
+      entries 0-26   nodes 0 1 2 3
+      entries 27-28  nodes 4 5 2 3
+
+    Writer: 30 written, 25 acknowledged
+    Reader 0: the last entry is 28
+    Final length: 29, sealed by reader 0
+    Repair from entry 27: 2 short before, 0 short after
+      entries 27-28: moved from nodes 4 1 2 3
+    """
+  with_tool(() => expect_repair(arguments, 0, ending))
+}
+
+test "a repair that starts inside a range restores just the copies from there on" with scenarios {
+  arguments = "--seed 38 --entries 12 --readers 1 --failures 0 --loss 20 --repair-from 6 --map"
+  ending = """
+    Copies on each node (w from the writer, r restored by a reader, c copied by the repairer):
+      entry  0 1 2 3 4 5 6 7
+          0  w w w . . . . .
+          1  . . w w . . . .
+          2  w . w w . . . .
+          3  w w . w . . . .
+          4  w w w . . . . .
+          5  . . w w . . . .
+          6  w . w w . . . .
+          7  w c . w . . . .
+          8  c w w . . . . .
+          9  . w w r . . . .  not acknowledged
+         10  w . w r . . . .  not acknowledged
+         11  w w . r . . . .  not acknowledged
+
+    Placement, from version 2 of the record:
+      entries 0-11  nodes 0 1 2 3
+
+    Writer: 12 written, 9 acknowledged
+    Reader 0: the last entry is 11
+    Final length: 12, sealed by reader 0
+    Repair from entry 6: 2 short before, 0 short after
+    """
+  with_tool(() => expect_repair(arguments, 0, ending))
+}
+
+test "a tail that has no spare stays short, and the range before it isn't counted" with scenarios {
+  arguments = "--seed 7 --entries 24 --readers 1 --outage 1h --nodes 5 --repair-from 18"
+  ending = """
+    Placement, from version 3 of the record:
+      entries 0-17   nodes 0 1 2 3
+      entries 18-23  nodes 4 1 2 3
+
+    Writer: 24 written, 20 acknowledged
+    Reader 0: the last entry is 23
+    Final length: 24, sealed by reader 0
+    Repair from entry 18: 5 short before, 5 short after
+      entries 18-23: 5 short, 0 unreadable
+    """
+  with_tool(() => expect_repair(arguments, 3, ending))
+}
+
+test "a dead node that's only named before --repair-from keeps its place" with scenarios {
+  arguments =
+    "--seed 133 --entries 16 --readers 1 --failures 1 --outage 1h --loss 10 --repair-from 10 --map"
+  ending = """
+    Copies on each node (w from the writer, r restored by a reader, c copied by the repairer):
+      entry  0 1 2 3 4 5 6 7
+          0  w w w . . . . .
+          1  . . w w . . . .
+          2  w . w w . . . .
+          3  w . . w . . . .
+          4  w . w . . . . .
+          5  . . w w . . . .
+          6  w . w w . . . .
+          7  w . . w . . . .
+          8  w . w . . . . .
+          9  . . w w . . . .
+         10  w . w c . . . .
+         11  w . . r r . . .  not acknowledged
+         12  w . r . r . . .  not acknowledged
+         13  . . w . . . . .  past the end
+         14  w . . w . . . .  past the end
+         15  . . . . . . . .  past the end
+
+    Placement, from version 3 of the record:
+      entries 0-10   nodes 0 1 2 3
+      entries 11-12  nodes 0 4 2 3
+
+    Writer: 16 written, 11 acknowledged
+    Reader 0: the last entry is 12
+    Final length: 13, sealed by reader 0
+    Repair from entry 10: 1 short before, 0 short after
+    """
+  with_tool(() => expect_repair(arguments, 0, ending))
+}
+
+test "past the last entry, there's nothing to repair" with scenarios {
+  start = each("16", "100", "9223372036854775807")
+  arguments = "--seed 136 --entries 20 --readers 1 --outage 1h --repair-from {start}"
+  ending = """
+    Placement, from version 3 of the record:
+      entries 0-15  nodes 0 1 2 3
+      no entries    nodes 4 1 2 3
+
+    Writer: 20 written, 16 acknowledged
+    Reader 0: the last entry is 15
+    Final length: 16, sealed by reader 0
+    Repair from entry {start}: 0 short before, 0 short after
+    """
+  with_tool(() => expect_repair(arguments, 0, ending))
+}
+
+test "--repair-from does nothing if it's 0 or there's no --repair, and --help has it"
+    with scenarios {
+  (arguments, start) = each(
+    ("--seed 136 --entries 20 --readers 1 --outage 1h --repair", 0),
+    ("--seed 38 --entries 12 --readers 1 --failures 0 --loss 20", 6),
+  )
+
+  extra = each("", " --map --trace")
+  with_tool(() => {
+    expect run_command("{arguments}{extra} --repair-from {start}") == run_command(arguments + extra)
+    expect run_command("--help").stdout.contains("\n  --repair-from N  ")
   })
 }
 

@@ -23,7 +23,8 @@ pub fn summary(cluster: Cluster) -> Text {
 
 // The counts at the repair's start and end, and lines for the ranges that moved or are still short.
 pub fn repair(before: Survey, after: Survey) -> Text {
-  var text = "Repair: {before.short()} short before, {after.short()} short after\n"
+  title = if after.start == 0 { "Repair" } else { "Repair from entry {after.start}" }
+  var text = "{title}: {before.short()} short before, {after.short()} short after\n"
   for at, range in after.ranges {
     name = entry_range(range.segment.first, range.end)
     old_group = before.ranges[at].segment.group

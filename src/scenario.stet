@@ -11,6 +11,7 @@ pub type EntryCount = Int where 0 <= it <= 1_000_000
 pub type ReaderCount = Int where 1 <= it <= 1000
 pub type CrashCount = Int where it >= 0
 pub type FailureCount = Int where 0 <= it <= 1_000_000
+pub type EntryNumber = Int where it >= 0
 pub type Percent = Int where 0 <= it <= 100
 pub type Span = Duration where it > 0s, "must be more than 0s"
 pub type Patience = Duration where 0s < it <= 24h
@@ -33,6 +34,7 @@ pub data Scenario {
   loss: Percent = 5,               // percent of packets that are lost
   patience: Patience = 1m,         // simulated time without progress that ends the run
   repair: Bool = false,            // after the seal, restore copies and replace lost nodes
+  repair_from: EntryNumber = 0,    // the entry that the repair and its report start at
   lost_after: Patience = 2s,       // how long the repairer asks a silent node before it's lost
   trace: Bool = false,             // print each packet as it arrives or is lost
   map: Bool = false,               // print which nodes hold each entry

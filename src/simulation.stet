@@ -73,7 +73,8 @@ pub fn Simulation.new(scenario: Scenario) -> Simulation {
   for _ in 0..scenario.failures { agenda.add(between(edit rng, 0s, run_time), :node_fails) }
 
   lost_after = scenario.lost_after.micros().ceil_div(timeout.micros())
-  cluster = Cluster(scenario.quorums(), scenario.nodes, scenario.readers, lost_after)
+  cluster =
+    Cluster(scenario.quorums(), scenario.nodes, scenario.readers, lost_after, scenario.repair_from)
   Simulation { cluster, scenario, rng, agenda }
 }
 
@@ -110,7 +111,7 @@ pub fn Simulation.step(edit self) -> Bool {
 // Returns the lines of the story that have been told since the last call.
 pub fn Simulation.take_story(edit self) -> List<Text> { replace(edit @story, []) }
 
-pub fn Simulation.survey(self) -> Survey { Survey(@cluster, @down) }
+pub fn Simulation.survey(self) -> Survey { Survey(@cluster, @down, @scenario.repair_from) }
 
 fn Simulation.tell(edit self, line: Str) {
   time = "{@agenda.now.ms()}".pad_start(6)

@@ -12,16 +12,17 @@ pub data RangeSurvey {
   unreadable: Size = 0,
 }
 
-pub data Survey { ranges: List<RangeSurvey> }
+// The entries before `start` aren't counted.
+pub data Survey { start: Int, ranges: List<RangeSurvey> }
 
-pub fn Survey.new(cluster: Cluster, down: Set<NodeId>) -> Survey {
+pub fn Survey.new(cluster: Cluster, down: Set<NodeId>, start: Int) -> Survey {
   layout = cluster.store.record.layout
   seal = cluster.store.record.seal() else panic("only a sealed log is surveyed")
   var ranges = List<RangeSurvey>()
   for at, segment in layout.segments {
     end = layout.end_of(at, seal.length)
     var range = RangeSurvey { segment, end }
-    for entry in segment.first..end {
+    for entry in max(segment.first, start)..end {
       working = layout.stripe(entry)
         .count(node => not down.has(node) and cluster.nodes[node].entries.has(entry))
       if working < layout.quorums.copies { range.short += 1 }
@@ -31,7 +32,7 @@ pub fn Survey.new(cluster: Cluster, down: Set<NodeId>) -> Survey {
     ranges.push(range)
   }
 
-  Survey { ranges }
+  Survey { start, ranges }
 }
 
 pub fn Survey.short(self) -> Int { @ranges.sum(range => range.short) }
