@@ -1,7 +1,7 @@
 // These tests run the real main on a simulated machine.
 import server/scenarios { CommandResult, run_command }
 import ./cluster { Cluster }
-import ./drawn { random_scenario }
+import ./drawn { random_scenario, random_start }
 import ./printout { Printout }
 
 fn with_tool(scene: fn()) { scenarios.run(main, autostart: false, scene) }
@@ -627,6 +627,36 @@ test "past the last entry, there's nothing to repair" with scenarios {
   with_tool(() => expect_repair(arguments, 0, ending))
 }
 
+test "a range that starts before --repair-from moves, once its spare has the earlier entries too"
+    with scenarios {
+  arguments = "--seed 133 --entries 16 --readers 1 --failures 1 --outage 1h --loss 10 --map"
+  with_tool(() => {
+    // All that a whole repair copies before entry 9 goes to the spare.
+    whole = run_command("{arguments} --repair").stdout
+    stdout = whole.replace("Repair: 9 short", "Repair from entry 9: 2 short")
+    expect run_command("{arguments} --repair --repair-from 9") == CommandResult { stdout }
+  })
+}
+
+test "a range stays if its spare can't be given an earlier entry, and its tail is short"
+    with scenarios {
+  // Entry 3 is only on nodes 0 and 1, which are dead. Node 0 is named for entry 26 too.
+  arguments = "--seed 12 --entries 30 --readers 1 --outage 1h --repair-from 26"
+  ending = """
+    Placement, from version 3 of the record:
+      entries 0-26   nodes 0 1 2 3
+      entries 27-28  nodes 4 5 2 3
+
+    Writer: 30 written, 25 acknowledged
+    Reader 0: the last entry is 28
+    Final length: 29, sealed by reader 0
+    Repair from entry 26: 3 short before, 1 short after
+      entries 0-26: 1 short, 0 unreadable
+      entries 27-28: moved from nodes 4 1 2 3
+    """
+  with_tool(() => expect_repair(arguments, 3, ending))
+}
+
 test "--repair-from does nothing if it's 0 or there's no --repair, and --help has it"
     with scenarios {
   (arguments, start) = each(
@@ -645,7 +675,8 @@ test "--repair-from does nothing if it's 0 or there's no --repair, and --help ha
 fn check_repair(scenario: Scenario) -> (Printout, Printout)? {
   arguments = "{arguments_for(scenario)} --lost-after {scenario.lost_after.ms()}ms --map"
   plain = run_command(arguments)
-  result = run_command("{arguments} --repair")
+  start = scenario.repair_from
+  result = run_command("{arguments} --repair --repair-from {start}")
   if plain.exit_code == 1 {
     expect result == plain
     return none
@@ -653,10 +684,10 @@ fn check_repair(scenario: Scenario) -> (Printout, Printout)? {
 
   (before, after) = (Printout(plain.stdout), Printout(result.stdout))
   cluster = final_cluster(Scenario { ..scenario, repair: true })
-  after.expect_true_repair(before, cluster, scenario.copies)
+  after.expect_true_repair(before, cluster, scenario.copies, start)
   after.expect_no_holes(scenario.copies, scenario.acks)
   expect result.stderr == ""
-  expect result.exit_code == if after.count_short(scenario.copies) > 0 { 3 } else { 0 }
+  expect result.exit_code == if after.count_short(scenario.copies, start) > 0 { 3 } else { 0 }
   (before, after)
 }
 
@@ -664,29 +695,43 @@ test "what a repair prints is true, and there's no hole wherever it stops" (seed
     with scenarios {
   patience = each(Duration.from_ms(Int(60 + seed % 200)), 1m)
   lost_after = Duration.from_ms(Int(1 + seed % 97))
+  repair_from = each(0, random_start(seed))
   with_tool(() => {
-    _ = check_repair(Scenario { ..printed_scenario(seed), patience, lost_after })
+    _ = check_repair(Scenario { ..printed_scenario(seed), patience, lost_after, repair_from })
   })
 }
 
 // Returns the lines that the repair printed.
-fn check_repair_of_dead_nodes(seed: u64) -> List<Text> {
-  scenario = Scenario { ..random_scenario(seed), outage: 1h, patience: 10s }
+fn check_repair_of_dead_nodes(seed: u64, repair_from: Int = 0) -> List<Text> {
+  scenario = Scenario { ..random_scenario(seed), outage: 1h, patience: 10s, repair_from }
   (before, after) = check_repair(scenario) else return []
-  after.expect_best_repair(before, scenario.copies, scenario.nodes)
+  after.expect_best_repair(before, scenario.copies, scenario.nodes, repair_from)
+  if repair_from > 0 {
+    traced = run_command("{arguments_for(scenario)} --repair --repair-from {repair_from} --trace")
+    before.expect_skipped(traced.stdout, scenario.copies, repair_from)
+  }
+
+  // It doesn't wait for anything once the entries that it's for are whole.
+  repairer = final_cluster(Scenario { ..scenario, repair: true }).repairer
+  expect repairer.is_finished() == (after.count_short(scenario.copies, repair_from) == 0)
   after.repair
 }
 
 test "with nodes dead for good, a repair ends as a plain model says" (seed: u64) with scenarios {
-  with_tool(() => { _ = check_repair_of_dead_nodes(seed) })
+  repair_from = each(0, random_start(seed))
+  with_tool(() => { _ = check_repair_of_dead_nodes(seed, repair_from) })
 }
 
 test "the model agrees on fixed runs, which have each way that a range can end up" with scenarios {
   set_time_limit(120s)
+
+  // A tail that's short after its move is rare, and these seeds have four.
+  (first_seed, is_tail) = each((0, false), (600, true))
   with_tool(() => {
     var endings = Set<Text>()
-    for seed in 0..400 {
-      lines = check_repair_of_dead_nodes(u64(seed))
+    for seed in first_seed..first_seed + 400 {
+      lines =
+        check_repair_of_dead_nodes(u64(seed), if is_tail { random_start(u64(seed)) } else { 0 })
       for at in 1..lines.size {
         is_same_range = lines[at].cut(':').0 == lines[at - 1].cut(':').0
         endings.add(

@@ -28,7 +28,7 @@ pub fn Printout.new(stdout: Str) -> Printout {
   expect blocks.all(block => not block.is_empty())
   if stdout.starts_with("Copies ") { blocks.insert(0, []) }
   [story, map, placement, totals] = blocks else panic("three blocks follow the story, with --map")
-  repair_starts = totals.find_where(line => line.starts_with("Repair: ")) else totals.size
+  repair_starts = totals.find_where(line => line.starts_with("Repair")) else totals.size
   Printout {
     story: story.map(line => "{line.cut_text(" ms  ").1 else panic("a line has a time")}"),
     legend: map[0],
@@ -205,11 +205,24 @@ fn Printout.working_copies(self, range: Range, copies: Size) -> List<Int> {
   })
 }
 
-pub fn Printout.count_short(self, copies: Size) -> Int {
-  @ranges.flat_map(range => @working_copies(range, copies)).count(working => working < copies)
+// The same range, with just its entries from `start` on.
+fn Range.tail(self, start: Int) -> Range {
+  Range { ..self, entries: @entries.filter(entry => entry >= start) }
 }
 
-pub fn Printout.expect_true_repair(self, plain: Printout, cluster: Cluster, copies: Size) {
+pub fn Printout.count_short(self, copies: Size, start: Int) -> Int {
+  @ranges
+    .flat_map(range => @working_copies(range.tail(start), copies))
+    .count(working => working < copies)
+}
+
+pub fn Printout.expect_true_repair(
+  self,
+  plain: Printout,
+  cluster: Cluster,
+  copies: Size,
+  start: Int,
+) {
   @expect_true_placement(cluster)
   @expect_true_map(cluster)
   expect @legend == plain.legend.replace("):", ", c copied by the repairer):")
@@ -224,19 +237,20 @@ pub fn Printout.expect_true_repair(self, plain: Printout, cluster: Cluster, copi
     }
   }
 
-  var lines: List<Text> = [
-    "Repair: {plain.count_short(copies)} short before, {@count_short(copies)} short after",
-  ]
+  title = if start == 0 { "Repair" } else { "Repair from entry {start}" }
+  (short_before, short_after) = (plain.count_short(copies, start), @count_short(copies, start))
+  var lines: List<Text> = ["{title}: {short_before} short before, {short_after} short after"]
   for at, range in @ranges {
     old_group = plain.ranges[at].group
     if range.group != old_group {
+      expect not range.tail(start).entries.is_empty()
       nodes = old_group.map(node => "{node}").join(" ")
       lines.push(
         "  {range.name}: moved from {if old_group.size == 1 { "node" } else { "nodes" }} {nodes}"
       )
     }
 
-    working = @working_copies(range, copies)
+    working = @working_copies(range.tail(start), copies)
     short = working.count(count => count < copies)
     unreadable = working.count(count => count == 0)
     if short > 0 {
@@ -248,19 +262,32 @@ pub fn Printout.expect_true_repair(self, plain: Printout, cluster: Cluster, copi
 }
 
 // Where a range ends up, if the nodes that are down stay down and no others are ever lost.
-fn Printout.group_after_repair(self, range: Range, copies: Size, node_count: Size) -> List<Int> {
-  if @working_copies(range, copies).has(0) { return range.group }
-
-  named = range.entries.flat_map(entry => stripe(range.group, copies, entry))
+fn Printout.group_after_repair(
+  self,
+  range: Range,
+  copies: Size,
+  node_count: Size,
+  start: Int,
+) -> List<Int> {
+  leaving = @dead_nodes(range.tail(start), copies)
   var spares =
     numbers(0, node_count).filter(node => not range.group.has(node) and not @is_down(node))
-  range.group.map(node => {
-    if @is_down(node) and named.has(node) and not spares.is_empty() {
-      spares.remove(0)
-    } else {
-      node
-    }
+  group = range.group.map(node => {
+    if leaving.has(node) and not spares.is_empty() { spares.remove(0) } else { node }
   })
+
+  for index, working in @working_copies(range, copies) {
+    entry = range.entries[index]
+    is_needed = entry >= start or stripe(group, copies, entry) != stripe(range.group, copies, entry)
+    if is_needed and working == 0 { return range.group }
+  }
+
+  group
+}
+
+// The nodes that are down, of those that are named for any of a range's entries.
+fn Printout.dead_nodes(self, range: Range, copies: Size) -> List<Int> {
+  range.entries.flat_map(entry => stripe(range.group, copies, entry)).filter(node => @is_down(node))
 }
 
 fn Printout.version(self) -> Int {
@@ -268,19 +295,45 @@ fn Printout.version(self) -> Int {
 }
 
 // With such nodes, the ticket leaves only one outcome.
-pub fn Printout.expect_best_repair(self, plain: Printout, copies: Size, node_count: Size) {
+pub fn Printout.expect_best_repair(
+  self,
+  plain: Printout,
+  copies: Size,
+  node_count: Size,
+  start: Int,
+) {
   var moves = 0
   for at, range in @ranges {
     before = plain.ranges[at]
-    expect range.group == plain.group_after_repair(before, copies, node_count)
+    expect range.group == plain.group_after_repair(before, copies, node_count, start)
     if range.group != before.group { moves += 1 }
 
     had = plain.working_copies(before, copies)
     for index, working in @working_copies(range, copies) {
-      up = stripe(range.group, copies, range.entries[index]).count(node => not @is_down(node))
-      expect working == if had[index] > 0 { up } else { 0 }
+      entry = range.entries[index]
+      named = stripe(range.group, copies, entry)
+      if entry >= start {
+        expect working == if had[index] > 0 { named.count(node => not @is_down(node)) } else { 0 }
+      } else {
+        expect working == had[index] + named.count(node => not before.group.has(node))
+      }
     }
   }
 
   expect @version() == plain.version() + moves
+}
+
+// With such nodes, an entry before `start` is only read or copied if it's on one that has to leave
+// its range, and then only a spare is given it. This goes by the repair's `trace`.
+pub fn Printout.expect_skipped(self, trace: Str, copies: Size, start: Int) {
+  for line in trace.lines() {
+    [_, "ms", "repairer", "->", "node", to, verb, word, ..] = line.words().list() else continue
+    if verb == "fence" or number(word) >= start { continue }
+
+    entry = number(word)
+    range = @ranges.first_where(range => range.entries.has(entry)) else panic("it's in the log")
+    leaving = @dead_nodes(range.tail(start), copies)
+    expect stripe(range.group, copies, entry).any(node => leaving.has(node))
+    expect range.group.has(number(to.trim_suffix(":"))) == (verb == "read")
+  }
 }
