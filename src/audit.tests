@@ -56,11 +56,12 @@ pub type Audit {
   writer_layout: Layout,
   have_answered_a_reader: Set<NodeId> = Set(),  // or the repairer
   denials: Set<Denial> = Set(),
+  repair_from: Int,
 }
 
-pub fn Audit.new(cluster: Cluster) -> Audit {
+pub fn Audit.new(cluster: Cluster, repair_from: Int = 0) -> Audit {
   record = cluster.store.record
-  Audit { nodes: cluster.nodes, record, writer_layout: record.layout }
+  Audit { nodes: cluster.nodes, record, writer_layout: record.layout, repair_from }
 }
 
 pub fn Audit.broken_rule(edit self, cluster: Cluster) -> Text? {
@@ -73,7 +74,7 @@ pub fn Audit.broken_rule(edit self, cluster: Cluster) -> Text? {
     else @late_write(sent)
     else @changed_disk(cluster, sent)
     else @unfounded_end(cluster)
-    else stray_request(cluster, sent)
+    else stray_request(cluster, sent, @repair_from)
     else broken_rule(cluster)
   @remember(cluster, sent)
   broken
@@ -99,6 +100,22 @@ fn Audit.changed_seal(self, cluster: Cluster, sent: [Packet]) -> Text? {
   if record == @record { return none }
   if not is_one_move(@record, record) or not sent.has(:reply(:repairer, :store(record))) {
     return "the sealed record changed"
+  }
+
+  // Each node that leaves was named for an entry that the repair is for.
+  var may_leave = Set<NodeId>()
+  for entry in @repair_from..seal.length {
+    may_leave.add_all(
+      nodes_named(@record.layout, entry).difference(nodes_named(record.layout, entry))
+    )
+  }
+
+  for at, segment in @record.layout.segments {
+    for node in segment.group {
+      if not record.layout.segments[at].group.has(node) and not may_leave.has(node) {
+        return "node {node} gave up a place that's for no entry of the repair"
+      }
+    }
   }
 
   for entry in 0..seal.length {
@@ -186,8 +203,9 @@ fn Audit.unfounded_end(self, cluster: Cluster) -> Text? {
   none
 }
 
-// The repairer reads only where the record says to, and copies only entries of the sealed log.
-fn stray_request(cluster: Cluster, sent: [Packet]) -> Text? {
+// The repairer reads only where the record says to, and copies only entries of the sealed log. It
+// leaves alone the ranges that end before `start`.
+fn stray_request(cluster: Cluster, sent: [Packet], start: Int) -> Text? {
   record = cluster.store.record
   for packet in sent {
     :request(:repairer, :node(node, request)) = packet else continue
@@ -199,15 +217,23 @@ fn stray_request(cluster: Cluster, sent: [Packet]) -> Text? {
     if request is :copy(entry, _) and entry >= seal.length {
       return "the repairer copied entry {entry}, which is past the end"
     }
+
+    if request is :read(entry) | :copy(entry, _)
+        and (start >= seal.length
+          or record.layout.segments.any(segment => entry < segment.first <= start)) {
+      return "the repairer asked about entry {entry}, whose range ends before {start}"
+    }
   }
 
   none
 }
 
-pub fn has_every_copy(cluster: Cluster) -> Bool {
+pub fn has_every_copy(cluster: Cluster, start: Int = 0) -> Bool {
   record = cluster.store.record
   :sealed(seal) = record.state else return false
-  List
-    .filled_by(seal.length, entry => count_copies(cluster, record.layout, entry))
-    .all(count => count == record.layout.quorums.copies)
+  for entry in start..seal.length {
+    if count_copies(cluster, record.layout, entry) != record.layout.quorums.copies { return false }
+  }
+
+  true
 }

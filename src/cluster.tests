@@ -182,11 +182,11 @@ fn Cluster.take_random_step(edit self, edit rng: random.Rng, may_recover: Bool) 
   }
 }
 
-fn random_cluster(edit rng: random.Rng) -> Cluster {
+fn random_cluster(edit rng: random.Rng, repair_from: Int = 0) -> Cluster {
   group_size = rng.between(1, 4)
   copies = rng.between(1, group_size)
   quorums = Quorums { group_size, copies, acks: rng.between(1, copies) }
-  Cluster(quorums, group_size + rng.below(3), 3, lost_after: 1)
+  Cluster(quorums, group_size + rng.below(3), 3, lost_after: 1, repair_from: repair_from)
 }
 
 fn Cluster.deliver_all(edit self, edit audit: Audit) {
@@ -218,9 +218,10 @@ test "the rules hold in any order of events, and the log is sealed once the faul
 test "the rules hold with everyone acting at once, and the repair ends once the faults stop" (
   seed: u64,
 ) {
+  repair_from = each(0, Int(1 + seed % 6))
   var rng = random.new(seed)
-  var cluster = random_cluster(edit rng)
-  var audit = Audit(cluster)
+  var cluster = random_cluster(edit rng, repair_from)
+  var audit = Audit(cluster, repair_from)
   recovery_starts = rng.below(300)
   for step in 0..recovery_starts + rng.below(900) {
     if rng.below(30) == 0 {
@@ -238,7 +239,7 @@ test "the rules hold with everyone acting at once, and the repair ends once the 
     cluster.time_out(:repairer)
   }
 
-  expect cluster.repairer.is_finished() and has_every_copy(cluster)
+  expect cluster.repairer.is_finished() and has_every_copy(cluster, repair_from)
 }
 
 // No cluster breaks a rule, so these tests show the audit two states from different histories.

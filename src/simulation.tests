@@ -1,12 +1,12 @@
 import ./audit { Audit, has_every_copy }
-import ./drawn { random_scenario }
+import ./drawn { random_scenario, random_start }
 import ./network { Packet }
 import ./reader { Reader }
 
 // Runs to the end, and checks the rules after every event.
 fn run(scenario: Scenario) -> Cluster {
   var simulation = Simulation(scenario)
-  var audit = Audit(simulation.cluster)
+  var audit = Audit(simulation.cluster, scenario.repair_from)
   while simulation.step() { expect audit.broken_rule(simulation.cluster) is none }
   simulation.cluster
 }
@@ -83,6 +83,13 @@ test "a repair restores every copy, if the nodes come back in time" (seed: u64) 
 test "a repair restores every copy, even if it takes slow nodes for lost" (seed: u64) {
   lost_after = Duration.from_ms(Int(1 + seed % 100))
   expect has_every_copy(run(Scenario { ..random_scenario(seed), repair: true, lost_after }))
+}
+
+test "a repair of the tail restores its copies and ends, whoever it takes for lost" (seed: u64) {
+  lost_after = each(Duration.from_ms(Int(1 + seed % 100)), 2s)
+  repair_from = random_start(seed)
+  cluster = run(Scenario { ..random_scenario(seed), repair: true, lost_after, repair_from })
+  expect cluster.repairer.is_finished() and has_every_copy(cluster, repair_from)
 }
 
 test "the repairer once read from a node in this run, just after the store had saved its move" {
