@@ -99,6 +99,32 @@ The placement and the map show the state after the repair, and the map marks the
 `c`. The story gains only nodes coming back. With `--trace`, it also shows the packets and saves of
 "repairer".
 
+### Repairing only the tail
+
+`--repair-from N` starts the repair at entry N. It's 0 by default, can't be negative, and has no effect
+without `--repair`.
+
+- The repairer skips the entries before N. It doesn't read them, copy them or wait for them, with the
+  one exception below.
+- A lost node gives up its place in a range only if it's named there for an entry from N on. So a
+  range that ends before N stays where it is.
+- The report counts only the entries from N on, and the run exits with 3 only if one of those is short
+  afterwards. If N is past the last entry, both counts are 0.
+- The placement and the map still show the whole log, and the report names ranges as the placement
+  does.
+
+With `--repair-from 27`, the run above exits with 0, and its report says where it began:
+
+    Repair from entry 27: 2 short before, 0 short after
+      entries 27-28: moved from nodes 4 1 2 3
+
+**The exception is a range that starts before N and has to move.** It moves whole, and the log could
+get a hole if the record named a spare for entries that it lacks. So the repairer first reads the
+earlier entries that the spare's place is for, and gives them to the spare alone. That can take about
+as long as repairing the whole range. If one of them can't be read, the range stays, and its entries
+from N on that name the lost node stay short, as with `--repair-from 26` above. None of this happens if
+N is the first entry of a range.
+
 ### How large a run can be
 
 | What | At most |
@@ -119,7 +145,8 @@ Everything is in memory, and a million entries take about 3 seconds and 400 MB. 
 every retry, at about 0.1 seconds for each hour of `--patience`.
 
 With `--repair` and one node lost, a million entries take about 8 seconds and 700 MB in all. At the
-cap on `--entries` times `--copies`, it's about 30 seconds and 2 GB.
+cap on `--entries` times `--copies`, it's about 30 seconds and 2 GB. Repairing just the last thousand
+entries adds next to nothing, unless a long range has to move for them.
 
 Some mixes are costly though they're within the caps:
 
@@ -170,7 +197,8 @@ src/writer.stet.
   last saved placement, whatever a reader has swapped since.
 - Every reader that learns of a seal learns the one in the record.
 - Only the repairer changes a sealed record, and never its length, its sealer or where a range starts.
-  It puts a node in a place only once that node holds every entry of the log that the place is for.
+  It puts a node in a place only once that node holds every entry of the log that the place is for,
+  whatever `--repair-from` is.
 - A node is fenced by the time that it sends any answer to a reader or the repairer, and no later
   event unfences it. Whatever the writer then sends it is refused, and changes no disk.
 - No event loses or changes a copy that a node has stored.
@@ -193,8 +221,8 @@ larger is simulated.
 ## What's only tested
 
 - That the log does get sealed when enough nodes answer, and that nothing panics. Random runs check
-  this. After every event, an independent audit of the disks and packets also checks each rule that
-  NOTES.md says must always hold.
+  this. After every event, an independent audit of the disks and packets also checks each rule
+  about them that NOTES.md says must always hold.
 - That fencing waits for every stripe, and that a silent node is swapped out at its third timeout,
   under any quorums. The rules above don't depend on either, and allow a writer that never swaps.
 - That what's printed is true. Tests read back the placement, the map, the totals, and the story's
@@ -209,6 +237,10 @@ larger is simulated.
 - That a repair leaves the run before it as it was, and that its lines, its map and its exit code are
   true, wherever `--patience` stops it. Also when a node is lost, and that a million entries take
   seconds.
+- The same for a repair from any entry: the model, the audit, and that its report and exit code are
+  true of the entries from there on. With nodes dead for good, its trace shows that an earlier entry is
+  only touched for a spare, and it ends by itself once the tail is whole. `--repair-from 0` is compared
+  with no option on a fixed run.
 - That no run is refused for a size within the caps, and that a refusal and `--help` name the right
   cap. Tests draw sizes at, below and just over each cap, and run the built program at each one.
 - That an empty line only ever parts two blocks of the output.
