@@ -189,28 +189,31 @@ repeats and timeouts. Most are stated in src/guarantees.stet, and the rest in sr
 src/writer.stet.
 
 - The sealed log includes every acknowledged entry, even one that's acknowledged after the seal.
-- It has no holes. Each of its entries is on at least `--acks` different nodes of those that the
-  record names for it, exactly as it was written. So is each acknowledged entry before the seal.
-  That holds wherever a repair stops.
-- A timeout never ends the search. A log is only sealed where more than `copies - acks` of the next
-  entry's nodes are fenced and never took it from the writer. Those are its nodes by the writer's
-  last saved placement, whatever a reader has swapped since.
+- It has no holes, wherever a repair stops. Each of its entries is stored, exactly as it was written,
+  on at least `--acks` of the nodes that the record names for it. Before the seal, the same goes for
+  each acknowledged entry.
+- A timeout never counts as proof that an entry is absent. The log only ends at an entry that the
+  writer can never get acknowledged: of the nodes that the writer's last saved placement names for
+  it, more than `copies - acks` are fenced and never took it from the writer.
 - Every reader that learns of a seal learns the one in the record.
 - Only the repairer changes a sealed record, and never its length, its sealer or where a range starts.
-  It puts a node in a place only once that node holds every entry of the log that the place is for,
-  whatever `--repair-from` is.
+  It names a new node for an entry only once that node holds the entry, whatever `--repair-from` is.
 - A node is fenced by the time that it sends any answer to a reader or the repairer, and no later
   event unfences it. Whatever the writer then sends it is refused, and changes no disk.
 - No event loses or changes a copy that a node has stored.
 - The writer never proposes a seal. Once it hears a refusal, or sees a record that isn't open, it
   sends and acknowledges nothing more.
 
-Two rules of the simulator are proved too, in src/simulation.stet. The writer never has more than 8
-entries unacknowledged, and options that have passed their checks are within every cap, so nothing
-larger is simulated.
+Two rules of the simulator are proved too, in src/simulation.stet:
+
+- The writer never has more than 8 entries unacknowledged.
+- No run starts with options that are over a cap. That doesn't limit its time or memory, or how far a
+  stalled writer goes past `--entries`.
 
 ### Where the proofs stop
 
+- They count the copies on nodes that are down. So a sealed log with no holes can still have an entry
+  that can't be read until a node comes back.
 - They're about the simulated cluster. It has no event in which a disk or the store fails, or a
   packet is altered, so they say nothing of those.
 - They say that nothing wrong happens, and not that anything gets done. A cluster that never sealed
