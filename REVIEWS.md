@@ -62,3 +62,62 @@ I tried each of these, and don't count them as bugs.
 - **Some runs within the caps are very costly.** README.md's `--nodes 20000 --group 10000 --entries
   100000 --loss 30` does take 2.4 GB. It doesn't list `--nodes 10000 --group 10000 --failures 1000000`,
   which takes 70 to 90 s to write 17 entries.
+
+## 2027-01-07, a second review, at b802394
+
+Two more bugs, both outside the repair. Neither loses an entry or gives a wrong length. The code is
+the same as in the review above, so its two bugs are still open.
+
+### What I tried
+- 8,000 random traced runs, read packet by packet by a checker of my own. The map always matched the
+  disks that the trace implies, and `--trace` never changed a run. Nothing reached a dead node or a
+  crashed client, no earlier packet arrived during a repair, and the repairer sent a node only fences
+  until it answered. Every log was sealed if each stripe had enough nodes up to fence, deny and restore,
+  and no repair left an entry short with every node up.
+- About 1,400 runs with tens to over a thousand failures, to see whether recovery gets past them.
+- About 50 large runs, mostly with few failures but many swaps, from packet loss or a lack of spares.
+- The longest and shortest times that can be given, and a full, closed or cut-off output.
+
+### Bugs
+**1. After many failures, a log stays unsealed though enough nodes answer.**
+
+    sealog --seed 14 --nodes 20000 --group 10000 --copies 5 --acks 5 --entries 10000 \
+      --failures 1400 --outage 1h --loss 0
+
+- Right answer: sealed, with exit code 0. README.md says that "the log does get sealed when enough nodes
+  answer". No packet is lost, the readers finish fencing, and four nodes return entry 9995. Its fifth
+  is dead, but over 9,000 spares are up.
+- What it did: it exited with 1, and printed `Not sealed: the readers heard too little to tell where the
+  log ends`. The trace shows reader 0 offering entry 9995 to 800 dead spares, one after another, until
+  `--patience` ran out. They're nodes that the writer had already swapped out, though NOTES.md says that
+  such a node "goes to the back of the spares". With `--patience 10m` it seals, after 65 s of searching.
+- Seed 15 does the same. It takes about 800 such nodes at the default patience, and fewer at a shorter
+  one: `--seed 5 --nodes 3000 --group 1500 --copies 5 --acks 5 --entries 1500 --failures 250 --outage 1h
+  --loss 0 --patience 10s` isn't sealed either. I saw it only in large groups, with `--acks` equal to
+  `--copies`, and no loss.
+
+**2. A long run on a small, lossy cluster takes minutes, even without `--repair`.**
+
+    sealog --entries 1000000 --nodes 20 --group 10 --loss 30 --failures 5 --outage 24h
+
+- Right answer: the same output in seconds. README.md gives about 3 seconds for a million entries, and
+  a plain million took 4.5 s here. Its warning about heavy loss is for a group of 10000, and about memory.
+- What it did: it took 154 s. With `--repair` I stopped it at 450 s, with two other runs beside it.
+- The time grows with the square of the entries. Without the last two options, 250,000 entries take 3 s,
+  500,000 take 12 s, and a million take 54 s, or 82 s with `--repair`. Memory stays under 750 MB.
+- Unlike bug 2 of the review above, it needs no repair, and only a handful of failures.
+
+### For the owner to decide
+I tried each of these, and don't count them as bugs.
+- **A log that can't be sealed for lack of a spare is blamed on what the readers heard.** `--nodes 4
+  --acks 3 --failures 1 --outage 1h` says that they "heard too little to tell where the log ends". They
+  found the next entry, but have nowhere to put its third copy. Only `--trace` shows that.
+- **A stuck repair of a log with many ranges is costly with a long patience.** `--entries 1000000
+  --nodes 5 --outage 1000h --repair` has two lost nodes and takes 15 s. With `--patience 24h` it takes
+  259 s to print the same report. That's 10 s for each hour, where README.md gives 0.1 s for a stuck
+  run, and 7 s with 200 lost nodes.
+- **A repair at the cap can take three times as long as README.md's 30 seconds.** `--entries 100000
+  --nodes 200 --group 100 --copies 100 --acks 51 --failures 1 --outage 1h --repair` took 91 s and 1.9 GB.
+  This machine took about 1.6 times README.md's figures for a plain million entries and their repair.
+- **Many readers with a long patience are as costly as README.md says.** `--loss 100 --readers 1000
+  --patience 1h` took 43 s, so the 24h that's allowed would take about 17 minutes.
