@@ -90,6 +90,47 @@ test "a log that isn't sealed for another reason doesn't blame the search" with 
   })
 }
 
+test "a reader that has nowhere to put a copy isn't said to have heard too little" with scenarios {
+  stdout = """
+       315 ms  writer crashes
+       315 ms  the writer seems dead
+       317 ms  node 3 goes down
+       354 ms  reader 2 saves version 1: recovering
+       361 ms  reader 0 fences the last group
+       363 ms  reader 2 fences the last group
+       365 ms  reader 1 fences the last group
+       372 ms  reader 2 searches from entry 57
+       376 ms  reader 0 searches from entry 51
+       376 ms  reader 1 searches from entry 51
+
+    Placement, from version 1 of the record:
+      entries from 0  nodes 0 1 2 3
+
+    Writer: 60 written, 57 acknowledged
+    Reader 0: saw no seal
+    Reader 1: saw no seal
+    Reader 2: saw no seal
+    Not sealed: a reader found entry 57, but too few nodes confirmed a copy of it
+
+    """
+  with_tool(() => {
+    expect run_command("--nodes 4 --acks 3 --failures 1 --outage 1h")
+      == CommandResult { exit_code: 1, stdout }
+  })
+}
+
+test "an entry that only a crashed reader was restoring isn't the reason" with scenarios {
+  with_tool(() => {
+    result = run_command(
+      "--seed 13 --failures 3 --outage 1h --entries 12 --readers 2 --reader-crashes 1"
+        + " --patience 2s --loss 20"
+    )
+    expect result.exit_code == 1 and result.stdout.contains("   193 ms  reader 0 crashes\n")
+    expect result.stdout.lines().last()
+      == "Not sealed: the readers heard too little to tell where the log ends"
+  })
+}
+
 test "options that make no sense are refused" with scenarios {
   (arguments, message) = each(
     ("--acks 4", "--acks can't be more than --copies"),
