@@ -290,6 +290,12 @@ test "what's printed is true wherever --patience cuts a recovery off" (seed: u64
   with_tool(() => check_printout(Scenario { ..random_scenario(seed), patience }))
 }
 
+test "the reason is true wherever dead nodes with no spare leave a recovery stuck" (seed: u64)
+    with scenarios {
+  drawn = Scenario { ..random_scenario(seed), outage: 1h, patience: 2s }
+  with_tool(() => check_printout(Scenario { ..drawn, nodes: drawn.group, acks: drawn.copies }))
+}
+
 test "a run that ends before anything of note prints no story, and the rest is true"
     with scenarios {
   with_tool(() => {
@@ -353,6 +359,7 @@ type Ending =
   | wide_map
   | left_recovering
   | left_open_after_swap
+  | left_restoring_different_entries
 
 fn has_ending(cluster: Cluster, ending: Ending) -> Bool {
   record = cluster.store.record
@@ -369,6 +376,14 @@ fn has_ending(cluster: Cluster, ending: Ending) -> Bool {
     :wide_map => length is not none and cluster.nodes.size > 10
     :left_recovering => record.state == :recovering
     :left_open_after_swap => record.state == :open and last_first > 0
+    :left_restoring_different_entries => {
+      entries = cluster.readers.filter_map(reader => {
+        :searching(search) = reader.phase else return none
+        if search.step is :restoring(_) { some(search.entry()) } else { none }
+      })
+
+      length is none and Set.of(entries).size > 1
+    }
   }
 }
 

@@ -139,18 +139,32 @@ fn Printout.expect_true_totals(self, cluster: Cluster) {
   if cluster.store.record.state is :sealed(seal) {
     expect verdict == "Final length: {seal.length}, sealed by reader {seal.reader}"
   } else {
-    expect verdict.starts_with("Not sealed: ")
-    @expect_true_reason(verdict)
+    expect verdict == "Not sealed: {@true_reason(cluster)}"
   }
 }
 
-// The reason for an unsealed log has to agree with how far the story got.
-fn Printout.expect_true_reason(self, verdict: Str) {
-  was_marked = @story.any(line => line.ends_with(": recovering"))
-  was_found = @story.any(line => line.contains(" proposes length "))
-  expect verdict.contains("before any reader marked") == (not was_marked)
-  expect verdict.contains("heard too little") == (was_marked and not was_found)
-  expect verdict.contains("found the end") == was_found
+// The reason for an unsealed log has to agree with how far the story got, and with what the readers
+// that are left were doing.
+fn Printout.true_reason(self, cluster: Cluster) -> Text {
+  if not @story.any(line => line.ends_with(": recovering")) {
+    return "the run ended before any reader marked the record as recovering"
+  }
+
+  if @story.any(line => line.contains(" proposes length ")) {
+    return "a reader found the end, but the run ended before a seal reached the store"
+  }
+
+  var found = List<EntryId>()
+  for reader in cluster.readers {
+    if @story.has("reader {reader.id} crashes") { continue }
+    if reader.phase is :searching(search) and search.step is :restoring(_) {
+      found.push(search.replication.end)
+    }
+  }
+
+  entry = found.max() else return "the readers heard too little to tell where the log ends"
+  expect cluster.nodes.any(node => node.entries.has(entry))
+  "a reader found entry {entry}, but too few nodes confirmed a copy of it"
 }
 
 // The story tells of each version once and in order, and of each reader that learned the seal.
