@@ -32,6 +32,7 @@ range, which is quicker, but always leaves its tail short.
 10. A repair's report and exit code tell the truth about the entries from `--repair-from` on,
     wherever it stops.
 11. A run with `--repair-from 0` prints what it does without that option.
+12. Every run ends, and the reason that's given for an unsealed log is true.
 
 ## Other rules that a user would notice
 - The metadata store is one reliable record with compare-and-set. Only the messages to and from it

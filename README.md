@@ -49,8 +49,17 @@ In this run, two readers find different ends, and all three accept the one that 
     tmp/sealog --seed 2 --failures 4 --outage 1h  # too few nodes answer, so nobody seals
 
 It exits with 0 if the log was sealed, 1 if it wasn't, 2 if an option is wrong, and 3 if a repair left
-an entry short. An unsealed run says how far its recovery got before `--patience` ran out. The runtime
-exits with 101 for a panic or lost output, 102 if it's refused memory, and 141 for a closed pipe.
+an entry short. The runtime exits with 101 for a panic or lost output, 102 if it's refused memory, and
+141 for a closed pipe.
+
+An unsealed run says how far its recovery got before `--patience` ran out. It gives the first of these
+that's true:
+
+1. No reader marked the record as recovering.
+2. A reader found the end, but no seal reached the store.
+3. A reader that hasn't crashed found an entry, but too few nodes confirmed a copy of it. If several
+   did, it names the highest entry.
+4. The readers heard too little to tell where the log ends.
 
 ### Repairing the sealed log
 
@@ -232,7 +241,7 @@ Two rules of the simulator are proved too, in src/simulation.stet:
   saves and accepted lengths, and compare them with the record, the disks and the readers. They do so
   on random runs, and on runs picked for rare endings, such as a reader's swap or an empty range. The
   rest of the story and the trace's words are checked on fixed cases, or as part of the faults below.
-  The reason that's given for an unsealed log is compared with the story.
+  The reason that's given for an unsealed log is compared with the story and the readers.
 - That a repair restores every copy if the nodes come back, even where it takes slow ones for lost.
   With nodes dead for good, its placement, its count of versions and its working copies are compared
   with a plain model's. The audit checks that it reads only from named nodes, copies nothing past the

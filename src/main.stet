@@ -28,7 +28,7 @@ fn print_outcome(simulation: Simulation, has_map: Bool) -> u8 {
     Console.print(report.copy_map(cluster, simulation.before_repair is not none))
   }
 
-  Console.print(report.summary(cluster).trim_end())
+  Console.print(report.summary(cluster, simulation.crashed).trim_end())
   if cluster.store.record.seal() is none { return 1 }
 
   before = simulation.before_repair else return 0

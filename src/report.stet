@@ -2,10 +2,11 @@
 import ./cluster { Cluster }
 import ./layout { EntryId, NodeId }
 import ./metadata { Record }
+import ./network { Client }
 import ./storage { Node }
 import ./survey { Survey }
 
-pub fn summary(cluster: Cluster) -> Text {
+pub fn summary(cluster: Cluster, crashed: Set<Client>) -> Text {
   record = cluster.store.record
   writer = cluster.writer
   var text = placement(record)
@@ -17,7 +18,7 @@ pub fn summary(cluster: Cluster) -> Text {
 
   text + match record.seal() {
     some(seal) => "Final length: {seal.length}, sealed by reader {seal.reader}\n"
-    none => "Not sealed: {why_unsealed(cluster)}\n"
+    none => "Not sealed: {why_unsealed(cluster, crashed)}\n"
   }
 }
 
@@ -40,14 +41,26 @@ pub fn repair(before: Survey, after: Survey) -> Text {
   text
 }
 
-fn why_unsealed(cluster: Cluster) -> Str {
+fn why_unsealed(cluster: Cluster, crashed: Set<Client>) -> Text {
   if cluster.store.record.state == :open {
     "the run ended before any reader marked the record as recovering"
   } else if cluster.readers.any(reader => reader.proposal() is not none) {
     "a reader found the end, but the run ended before a seal reached the store"
+  } else if highest_being_restored(cluster, crashed) is some(entry) {
+    "a reader found entry {entry}, but too few nodes confirmed a copy of it"
   } else {
     "the readers heard too little to tell where the log ends"
   }
+}
+
+fn highest_being_restored(cluster: Cluster, crashed: Set<Client>) -> EntryId? {
+  entries = cluster.readers.filter_map(reader => {
+    if crashed.has(:reader(reader.id)) { return none }
+    :searching(search) = reader.phase else return none
+    if search.step is :restoring(_) { some(search.entry()) } else { none }
+  })
+
+  entries.max()
 }
 
 fn last_entry(length: Size) -> Text {

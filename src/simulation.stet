@@ -41,7 +41,7 @@ pub type Simulation {
   scenario: Scenario,
   rng: random.Rng,
   agenda: Agenda<Event>,
-  crashed: Set<Client> = Set(),
+  pub readonly crashed: Set<Client> = Set(),
   down: Set<NodeId> = Set(),
   has_writer_stopped: Bool = false,
 
