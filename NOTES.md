@@ -1,14 +1,5 @@
 # Notes
 
-## Open question
-**What should `--repair-from N` do when a range that starts before N has to move?** Its ticket wants
-the range moved, and also no reads, copies or waiting for the entries before N. But a range can't be
-split (rule 4), and its spare has to hold every entry that it's named for (rule 8), or the log could
-get a hole (rule 2). The rules win. The tail is what's urgent, so the range still moves, and first
-the spare is given just those earlier entries that its place is for. If one of them can't be read,
-the range stays, and its tail stays short. The other way to keep the rules is never to move such a
-range, which is quicker, but always leaves its tail short.
-
 ## Rules that must always hold
 1. An entry that the writer acknowledged is in the sealed log, even if it was acknowledged after the
    seal.
@@ -26,7 +17,8 @@ range, which is quicker, but always leaves its tail short.
 7. A run that's over a cap is refused before anything is simulated, and no run is refused for a size
    within the caps. README.md lists them.
 8. The repairer puts a node in the record only once that node holds every entry that it's named for
-   there, even one that's before `--repair-from`.
+   there. So a range that starts before `--repair-from` moves once its spare holds the earlier
+   entries that its place is for, and stays if one of those can't be read.
 9. The repairer reads an entry only from a node that the record names for it, and never copies one
    that's past the end.
 10. A repair's report and exit code tell the truth about the entries from `--repair-from` on,
