@@ -50,6 +50,26 @@ test "a node that dies two seconds before the writer doesn't stop the seal" {
   expect simulation.cluster.store.record.seal() is not none
 }
 
+test "a reader gets past the hundreds of dead nodes that the writer swapped out" {
+  faults = Scenario { group: 5, copies: 5, acks: 5, outage: 1h, loss: 0 }
+  scenario = each(
+    Scenario {
+      ..faults,
+      seed: 5,
+      nodes: 3000,
+      group: 1500,
+      entries: 1500,
+      failures: 250,
+      patience: 10s,
+    },
+    Scenario { ..faults, seed: 14, nodes: 20_000, group: 10_000, entries: 10_000, failures: 1400 },
+  )
+
+  var simulation = Simulation(scenario)
+  while simulation.step() { _ = simulation.take_story() }
+  expect simulation.cluster.store.record.seal() is not none
+}
+
 test "a stalled writer wakes, and is fenced out" (seed: u64) {
   writer = run(Scenario { seed, entries: 5, writer: :stall }).writer
   expect writer.is_fenced
