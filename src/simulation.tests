@@ -70,6 +70,63 @@ test "a reader gets past the hundreds of dead nodes that the writer swapped out"
   expect simulation.cluster.store.record.seal() is not none
 }
 
+// Takes down for good all but `live` of the nodes outside the record's last group.
+fn Simulation.kill_spares(edit self, edit rng: random.Rng, live: Size) {
+  group = @cluster.store.record.layout.current().group
+  var spares =
+    List.filled_by(@scenario.nodes, node => NodeId(node)).filter(node => not group.has(node))
+  rng.shuffle(edit spares)
+  @down.extend(spares[live..])
+}
+
+// A cluster with up to 200 spares, in which nothing fails unless a test says so.
+fn with_many_spares(edit rng: random.Rng) -> Scenario {
+  group = rng.between(2, 5)
+  copies = rng.between(2, group)
+  Scenario {
+    seed: u64(rng.below(1_000_000)),
+    nodes: group + rng.between(1, 200),
+    group,
+    copies,
+    acks: copies,
+    entries: 40,
+    readers: rng.between(1, 3),
+    failures: 0,
+    loss: rng.below(25),
+    patience: 1s,
+  }
+}
+
+test "dead spares, however many, don't stop a seal while one live spare is left" (seed: u64) {
+  var rng = random.new(seed)
+  var simulation = Simulation(with_many_spares(edit rng))
+  simulation.kill_spares(edit rng, live: 1)
+
+  // The writer meets the dead spares too, unless the node fails as it ends.
+  (fails_at, failed) = (each(10, 40), NodeId(rng.below(2)))
+  while simulation.step() {
+    if simulation.cluster.writer.entries.size >= fails_at or simulation.have_readers_started {
+      simulation.down.add(failed)
+    }
+  }
+
+  // No spare helps with an entry whose nodes are all dead, since nobody can read it or deny it.
+  record = simulation.cluster.store.record
+  last = record.layout.current()
+  has_dead_stripe = List
+    .filled_by(last.group.size, at => record.layout.stripe(last.first + at))
+    .any(stripe => stripe.all(node => simulation.down.has(node)))
+  expect record.seal() is not none or has_dead_stripe
+}
+
+test "if every spare is dead, they don't put off the end of the run" (seed: u64) {
+  var rng = random.new(seed)
+  var simulation = Simulation(Scenario { ..with_many_spares(edit rng), entries: 8, loss: 0 })
+  simulation.kill_spares(edit rng, live: 0)
+  simulation.down.add(0)
+  while simulation.step() { expect simulation.agenda.now < 2s }
+}
+
 test "a stalled writer wakes, and is fenced out" (seed: u64) {
   writer = run(Scenario { seed, entries: 5, writer: :stall }).writer
   expect writer.is_fenced
