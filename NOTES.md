@@ -25,6 +25,8 @@
     wherever it stops.
 11. A run with `--repair-from 0` prints what it does without that option.
 12. Every run ends, and the reason that's given for an unsealed log is true.
+13. At a `--patience` of a second or more, dead spares, however many, never stop a seal while a live
+    spare is left.
 
 ## Other rules that a user would notice
 - The metadata store is one reliable record with compare-and-set. Only the messages to and from it
@@ -49,7 +51,8 @@
 - About half of the requests that a client has on their way when it crashes are lost.
 - `--failures` is an upper bound: none happens after the run is over, or while the whole group is down.
 - For `--patience`, progress is an entry acknowledged, or a reader starting to fence, starting on an
-  entry, or finding the end.
+  entry, or finding the end. It's also the writer or a reader swapping in a spare that's down, if
+  another of its spares is up. That doesn't put off the readers' start.
 - A crashed reader doesn't come back, so at least one reader has to be left.
 - An empty line parts the story from the rest. A run with no story starts with the map or the
   placement. Trace lines count as story.

@@ -391,7 +391,7 @@ test "what's printed is true of three runs with each ending, however rare" with 
   ending = each(Ending.all)
   with_tool(() => {
     var found = 0
-    for seed in 0..3000 {
+    for seed in 0..20_000 {
       scenario = printed_scenario(u64(seed))
       if not has_ending(final_cluster(scenario), ending) { continue }
       check_printout(scenario)

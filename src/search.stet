@@ -21,7 +21,7 @@ pub type Search {
 
   // The nodes that have said that they don't have the current entry.
   pub readonly denials: Set<NodeId> = Set(),
-  spares: Spares,
+  pub readonly spares: Spares,
 }
   claim @replication.layout.agrees_before(@record.layout, @replication.start)
   claim if @step == :finished { is_ruled_out(@record, @denials, @replication.end) }

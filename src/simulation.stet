@@ -3,7 +3,7 @@
 import random
 import ./agenda { Agenda }
 import ./cluster { Cluster }
-import ./layout { NodeId }
+import ./layout { Layout, NodeId }
 import ./narration
 import ./network { Client, PacketId }
 import ./scenario { Scenario }
@@ -49,6 +49,10 @@ pub type Simulation {
   held: List<Event>? = none,
   have_readers_started: Bool = false,
   last_progress: Duration = 0s,
+
+  // When a client last swapped in a dead spare on its way to a live one. That's progress too, but
+  // it doesn't keep the readers from starting.
+  last_detour: Duration = 0s,
   story: List<Text> = [],
 
   // The log as it was when the repair started, if one has.
@@ -84,7 +88,7 @@ pub fn Simulation.step(edit self) -> Bool {
   if @is_over() { return @start_repair(@agenda.now) }
   due = @agenda.next_due()
     else panic("a client that's running has a timer, and a packet an arrival")
-  deadline = @last_progress + @scenario.patience
+  deadline = max(@last_progress, @last_detour) + @scenario.patience
   if due > deadline { return @start_repair(deadline) }
 
   event = @agenda.next() else panic("an event is due")
@@ -225,8 +229,37 @@ fn Simulation.start_readers(edit self) {
 fn Simulation.time_out(edit self, client: Client) {
   if not @is_running(client) { return }
 
+  old_spare = @latest_swap(client)?.spare
   @cluster.time_out(client)
   @agenda.add(timeout, :timeout(client))
+
+  // This can't keep a run going for ever, since the client comes to each live spare in its turn.
+  if @latest_swap(client) is some(swap) and old_spare != swap.spare and @is_detour(swap) {
+    @last_detour = @agenda.now
+  }
+}
+
+// A spare, and the layout that a client swapped it into.
+data MadeSwap { spare: NodeId, layout: Layout }
+
+fn Simulation.latest_swap(self, client: Client) -> MadeSwap? {
+  match client {
+    :writer => {
+      writer = @cluster.writer
+      MadeSwap { spare: try writer.spares.latest, layout: writer.replication.layout }
+    }
+    :reader(id) if @cluster.readers[id].phase is :searching(search) => {
+      MadeSwap { spare: try search.spares.latest, layout: search.replication.layout }
+    }
+    :reader(_) | :repairer => none
+  }
+}
+
+// The spare is down, but another is up.
+fn Simulation.is_detour(self, swap: MadeSwap) -> Bool {
+  @down.has(swap.spare)
+    and swap.layout.current().group.count(node => not @down.has(node))
+      < @scenario.nodes - @down.size
 }
 
 fn Simulation.transmit(edit self, id: PacketId) {

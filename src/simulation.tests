@@ -189,6 +189,7 @@ data Step {
   acknowledged: Size,
   group: List<NodeId>,  // the record's current group
   stages: List<Text>,   // how far each reader has got
+  has_detour: Bool,     // someone swapped in a spare that's down, while another is up
 }
 
 fn history(scenario: Scenario) -> List<Step> {
@@ -216,6 +217,7 @@ fn history(scenario: Scenario) -> List<Step> {
       acknowledged: after.writer.replication.end,
       group: after.store.record.layout.current().group,
       stages: after.readers.map(reader => stage(reader)),
+      has_detour: has_detour(before, after, simulation.down),
     }
 
     // An arrival that the trace doesn't show is waiting for a stalled writer.
@@ -247,6 +249,35 @@ fn stage(reader: Reader) -> Text {
     :fencing(_) => "fencing"
     :searching(search) => if search.step == :finished { "done" } else { "at {search.entry()}" }
   }
+}
+
+// The group that the writer, and then each reader, would send an entry to.
+fn groups_in_use(cluster: Cluster) -> List<List<NodeId>?> {
+  var groups: List<List<NodeId>?> = [cluster.writer.replication.layout.current().group]
+  for reader in cluster.readers {
+    groups.push(
+      if reader.phase is :searching(search) {
+        search.replication.layout.current().group
+      } else {
+        none
+      }
+    )
+  }
+
+  groups
+}
+
+fn has_detour(before: Cluster, after: Cluster, down: Set<NodeId>) -> Bool {
+  old_groups = groups_in_use(before)
+  for at, in_use in groups_in_use(after) {
+    (some(old_group), some(group)) = (old_groups[at], in_use) else continue
+    if not group.any(node => down.has(node) and not old_group.has(node)) { continue }
+    for node in 0..after.nodes.size {
+      if not down.has(node) and not group.has(node) { return true }
+    }
+  }
+
+  false
 }
 
 fn actors(before: Cluster, after: Cluster) -> List<Client> {
@@ -502,7 +533,7 @@ test "--patience cuts a run off once nobody has got further for that long, and n
   for step in history(scenario) {
     if step.at - last_progress > patience { break }
     expected.push(step)
-    if (step.acknowledged, step.stages) != reached { last_progress = step.at }
+    if step.has_detour or (step.acknowledged, step.stages) != reached { last_progress = step.at }
     reached = (step.acknowledged, step.stages)
   }
 
@@ -572,7 +603,7 @@ test "a node that comes back just after --patience ended the run is back for the
     [node] = simulation.down.keys() else continue
 
     // With this outage, the node's return is the first event that's too late for the run.
-    back = simulation.last_progress + scenario.patience + 1us
+    back = max(simulation.last_progress, simulation.last_detour) + scenario.patience + 1us
     outage = back - (time_of(history(scenario), "node {node} goes down") else panic("it's down"))
     steps = history(Scenario { ..scenario, outage, repair: true })
     expect time_of(steps, "node {node} comes back") == back

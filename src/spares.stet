@@ -5,6 +5,8 @@ import ./layout { NodeId, Swap }
 const timeouts_before_swap = 3
 
 pub type Spares {
+  // The spare that was last swapped in.
+  pub readonly latest: NodeId? = none,
   node_count: Size,
   first_group: Set<NodeId>,
 
@@ -32,6 +34,7 @@ pub fn Spares.on_timeout(edit self, awaited: [NodeId]) -> Swap? {
 
   failed = try awaited.first_where(node => @timeouts[node] >= timeouts_before_swap)
   spare = try @take_spare()
+  @latest = spare
   @swapped_out.push_back(failed)
   _ = @timeouts.swap_remove(failed)
   Swap { failed, spare }

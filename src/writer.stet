@@ -23,7 +23,7 @@ pub type Writer {
   // The members that haven't answered since an entry was acknowledged without them, each with the
   // latest such entry. The writer keeps sending it, to tell a dead node from a lost packet.
   stragglers: Map<NodeId, EntryId> = Map(),
-  spares: Spares,
+  pub readonly spares: Spares,
 }
   claim @record.state == :open
   claim @replication.start == 0 and @replication.end <= @entries.size
