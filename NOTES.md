@@ -26,7 +26,7 @@
 11. A run with `--repair-from 0` prints what it does without that option.
 12. Every run ends, and the reason that's given for an unsealed log is true.
 13. At a `--patience` of a second or more, dead spares, however many, never stop a seal while a live
-    spare is left.
+    spare is left. They do cost time, in which `--failures` may take down more of the last group.
 
 ## Other rules that a user would notice
 - The metadata store is one reliable record with compare-and-set. Only the messages to and from it
@@ -45,6 +45,8 @@
   latest of those, until the node answers anything.
 - Packet loss may swap out a healthy node in the same way, at its third timeout.
 - A reader may swap nodes to restore an entry. Only the winning reader's swaps reach the record.
+- A reader tries spares from the lowest-numbered up. But after eight, it skips to those above the last
+  group's highest node, and comes back to the rest once those have run out.
 - A range in the placement can have no entries, if the log ends where a swap began.
 - A packet takes 1 to 10 ms. Whatever `--loss` is, 3% of those that aren't lost are slow and take 10
   to 100 ms, and 2% arrive again.

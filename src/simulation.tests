@@ -65,9 +65,14 @@ test "a reader gets past the hundreds of dead nodes that the writer swapped out"
     Scenario { ..faults, seed: 14, nodes: 20_000, group: 10_000, entries: 10_000, failures: 1400 },
   )
 
-  var simulation = Simulation(scenario)
-  while simulation.step() { _ = simulation.take_story() }
+  var simulation = Simulation(scenario), readers_start = 0s
+  while simulation.step() {
+    _ = simulation.take_story()
+    if not simulation.have_readers_started { readers_start = simulation.agenda.now }
+  }
+
   expect simulation.cluster.store.record.seal() is not none
+  expect simulation.agenda.now - readers_start < 2s  // Trying each in turn takes over ten.
 }
 
 // Takes down for good all but `live` of the nodes outside the record's last group.

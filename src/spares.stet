@@ -4,15 +4,34 @@ import ./layout { NodeId, Swap }
 
 const timeouts_before_swap = 3
 
+// The writer takes its spares in order, so it has swapped out those that are below the highest node
+// of its last group. A reader tries only this many of them before the higher ones, since more nodes
+// can fail while it works through the dead.
+const early_tries = 8
+
+// The nodes from `next` up to `end`.
+type Unused { next: NodeId, end: NodeId }
+
+fn Unused.take_outside(edit self, group: Set<NodeId>) -> NodeId? {
+  while @next < @end {
+    node = @next
+    @next += 1
+    if not group.has(node) { return node }
+  }
+
+  none
+}
+
 pub type Spares {
   // The spare that was last swapped in.
   pub readonly latest: NodeId? = none,
-  node_count: Size,
   first_group: Set<NodeId>,
 
-  // From this node on, those outside the first group are unused. They aren't listed, since every
-  // reader has its own Spares, and there may be very many nodes.
-  next_unused: NodeId = 0,
+  // The unused nodes below the first group's highest, and those above it. They aren't listed, since
+  // every reader has its own Spares, and there may be very many nodes.
+  lower: Unused,
+  higher: Unused,
+  taken: Size = 0,
 
   // A node that's swapped out is only tried again after all the others.
   swapped_out: Deque<NodeId> = Deque(),
@@ -22,7 +41,12 @@ pub type Spares {
 }
 
 pub fn Spares.new(node_count: Size, group: [NodeId]) -> Spares {
-  Spares { node_count, first_group: Set.of(group) }
+  highest = group.max() else panic("a group has a node")
+  Spares {
+    first_group: Set.of(group),
+    lower: Unused { next: 0, end: highest },
+    higher: Unused { next: highest + 1, end: node_count },
+  }
 }
 
 pub fn Spares.on_answer(edit self, node: NodeId) { _ = @timeouts.swap_remove(node) }
@@ -35,17 +59,16 @@ pub fn Spares.on_timeout(edit self, awaited: [NodeId]) -> Swap? {
   failed = try awaited.first_where(node => @timeouts[node] >= timeouts_before_swap)
   spare = try @take_spare()
   @latest = spare
+  @taken += 1
   @swapped_out.push_back(failed)
   _ = @timeouts.swap_remove(failed)
   Swap { failed, spare }
 }
 
 fn Spares.take_spare(edit self) -> NodeId? {
-  while @next_unused < @node_count {
-    node = @next_unused
-    @next_unused += 1
-    if not @first_group.has(node) { return node }
-  }
+  if @taken < early_tries and @lower.take_outside(@first_group) is some(node) { return node }
 
-  @swapped_out.pop_front()
+  @higher.take_outside(@first_group)
+    else @lower.take_outside(@first_group)
+    else @swapped_out.pop_front()
 }

@@ -47,3 +47,13 @@ test "with any number of nodes, unused spares come in order, and then those that
     group[place] = swap.spare
   }
 }
+
+test "after eight of the nodes that the writer has used, the unused come first" {
+  var spares = Spares(15, [3, 12]), node: NodeId = 3, tried = List<NodeId>()
+  for _ in 0..14 {
+    node = spares.swaps(3, [node])[0].spare
+    tried.push(node)
+  }
+
+  expect tried == [0, 1, 2, 4, 5, 6, 7, 8, 13, 14, 9, 10, 11, 3]
+}
