@@ -713,6 +713,81 @@ test "a range stays if its spare can't be given an earlier entry, and its tail i
   with_tool(() => expect_repair(arguments, 3, ending))
 }
 
+test "a tail's range moves past dead spares" with scenarios {
+  (arguments, version, range, old_group, group, counts) = each(
+    (
+      "--seed 5 --outage 1h --lost-after 30s --repair-from 33",
+      3,
+      "33-59",
+      "0 1 4 3",
+      "5 1 4 3",
+      "33: 21 short before",
+    ),
+    (
+      "--seed 2 --nodes 60 --group 10 --copies 5 --acks 3 --entries 1000 --failures 35"
+        + " --outage 1h --repair-from 966",
+      36,
+      "966-999",
+      "38 24 25 40 17 32 41 7 43 31",
+      "38 24 44 40 17 32 41 7 43 31",
+      "966: 18 short before",
+    ),
+    (
+      "--seed 1 --nodes 12 --readers 1 --failures 6 --outage 1h --lost-after 59s --repair-from 55",
+      7,
+      "55-57",
+      "8 7 2 3",
+      "8 7 2 9",
+      "55: 2 short before",
+    ),
+  )
+
+  with_tool(() => {
+    plain = run_command(arguments).stdout
+    stdout = plain
+        .replace("from version {version} of", "from version {version + 1} of")
+        .replace("{range}  nodes {old_group}\n", "{range}  nodes {group}\n")
+      + "Repair from entry {counts}, 0 short after\n  entries {range}: moved from nodes {old_group}\n"
+    expect run_command("{arguments} --repair") == CommandResult { stdout }
+  })
+}
+
+test "a repair whose spares are all dead still ends" with scenarios {
+  arguments = "--seed 2 --nodes 6 --entries 40 --readers 1 --failures 3 --outage 1h"
+    + " --lost-after 30s --repair-from 17"
+  ending = """
+    Placement, from version 4 of the record:
+      entries 0-14   nodes 0 1 2 3
+      entries 15-16  nodes 4 1 2 3
+      entries 17-39  nodes 4 5 2 3
+
+    Writer: 40 written, 37 acknowledged
+    Reader 0: the last entry is 39
+    Final length: 40, sealed by reader 0
+    Repair from entry 17: 18 short before, 17 short after
+      entries 17-39: 17 short, 0 unreadable
+    """
+  with_tool(() => expect_repair(arguments, 3, ending))
+}
+
+test "with --lost-after over --patience, the repair ends before any node is lost" with scenarios {
+  ending = """
+    Placement, from version 3 of the record:
+      entries 0-32   nodes 0 1 2 3
+      entries 33-59  nodes 0 1 4 3
+
+    Writer: 60 written, 58 acknowledged
+    Reader 0: the last entry is 59
+    Reader 1: the last entry is 59
+    Reader 2: the last entry is 59
+    Final length: 60, sealed by reader 2
+    Repair: 54 short before, 53 short after
+      entries 0-32: 33 short, 0 unreadable
+      entries 33-59: 20 short, 0 unreadable
+    """
+  with_tool(() => expect_repair("--seed 5 --outage 1h --lost-after 2m", 3, ending))
+}
+
 test "--repair-from does nothing if it's 0 or there's no --repair, and --help has it"
     with scenarios {
   (arguments, start) = each(
