@@ -75,9 +75,9 @@ test "a reader gets past the hundreds of dead nodes that the writer swapped out"
   expect simulation.agenda.now - readers_start < 2s  // Trying each in turn takes over ten.
 }
 
-// Takes down for good all but `live` of the nodes outside the record's last group.
-fn Simulation.kill_spares(edit self, edit rng: random.Rng, live: Size) {
-  group = @cluster.store.record.layout.current().group
+// Takes down for good all but `live` of the nodes outside an entry's group.
+fn Simulation.kill_spares(edit self, edit rng: random.Rng, live: Size, entry: Size = 0) {
+  group = @cluster.store.record.layout.segment_of(entry).group
   var spares =
     List.filled_by(@scenario.nodes, node => NodeId(node)).filter(node => not group.has(node))
   rng.shuffle(edit spares)
@@ -172,6 +172,67 @@ test "a repair of the tail restores its copies and ends, whoever it takes for lo
   repair_from = random_start(seed)
   cluster = run(Scenario { ..random_scenario(seed), repair: true, lost_after, repair_from })
   expect cluster.repairer.is_finished() and has_every_copy(cluster, repair_from)
+}
+
+test "dead spares, however many, don't keep a range from moving to the lowest live one" (
+  seed: u64,
+) {
+  var rng = random.new(seed)
+  drawn = with_many_spares(edit rng)
+
+  // The shorter one takes slow nodes for lost, so which spare it ends on is up to chance.
+  is_hasty = each(false, true)
+  lost_after = Duration.from_ms(if is_hasty { rng.between(1, 50) } else { rng.between(500, 1500) })
+  repair_from = rng.below(30)
+  var simulation = Simulation(Scenario {
+    ..drawn,
+    repair: true,
+    repair_from,
+    lost_after,
+    patience: lost_after + 1s,
+  })
+
+  while simulation.before_repair is none and simulation.step() {}
+  length = simulation.cluster.store.record.seal()?.length else return
+  if length <= repair_from { return }
+
+  // Every entry has all its copies, so the last range can be read without one of its nodes.
+  (last, start) = (length - 1, simulation.agenda.now)
+  layout = copy simulation.cluster.store.record.layout
+  failed = layout.stripe(last)[0]
+  simulation.kill_spares(
+    edit rng,
+    live: min(rng.between(1, 3), drawn.nodes - drawn.group),
+    entry: last,
+  )
+  simulation.down.add(failed)
+  while simulation.step() {}
+
+  old_group = layout.segment_of(last).group
+  spare = List
+    .filled_by(drawn.nodes, node => NodeId(node))
+    .filter(node => not old_group.has(node) and not simulation.down.has(node))[0]
+  after = simulation.survey().ranges[layout.range_of(last)]
+  expect after.short == 0
+  if is_hasty { return }
+  expect after.segment.group == old_group.map(node => if node == failed { spare } else { node })
+
+  // It waits for the failed node, for its first spare, and then for all the others at once.
+  expect simulation.last_progress - start < lost_after * 3 + 2s
+}
+
+test "a repair whose spares are all dead ends, in a time that doesn't depend on how many" (
+  seed: u64,
+) {
+  var rng = random.new(seed)
+  drawn = Scenario { ..with_many_spares(edit rng), loss: 0 }
+  var simulation = Simulation(Scenario { ..drawn, repair: true, lost_after: 500ms, patience: 1.5s })
+  while simulation.before_repair is none { expect simulation.step() }
+
+  start = simulation.agenda.now
+  simulation.kill_spares(edit rng, live: 0)
+  simulation.down.add(simulation.cluster.store.record.layout.stripe(0)[0])
+  while simulation.step() { expect simulation.agenda.now - start < 4s }
 }
 
 test "the repairer once read from a node in this run, just after the store had saved its move" {
