@@ -27,6 +27,8 @@
 12. Every run ends, and the reason that's given for an unsealed log is true.
 13. At a `--patience` of a second or more, dead spares, however many, never stop a seal while a live
     spare is left. They do cost time, in which `--failures` may take down more of the last group.
+14. If `--lost-after` is at least a second under `--patience`, dead spares, however many, never keep a
+    range from moving to a live one.
 
 ## Other rules that a user would notice
 - The metadata store is one reliable record with compare-and-set. Only the messages to and from it
@@ -66,7 +68,9 @@
   asked about at most 64 entries at a time, or fewer while it's asking over 512 nodes.
 - It finds nodes lost, picks spares and proposes a move at its 25 ms timeouts, one range at a time. So
   a node is lost up to 50 ms after `--lost-after`, and never sooner.
-- A spare isn't asked until it's picked, so a dead one can take another `--lost-after` to be lost.
+- A spare isn't asked until it's picked, unless some range has passed over a lost one. Then the repairer
+  asks the lowest-numbered nodes, over twice as many at each timeout, until `--group` of them answer.
+  So dead spares, however many, hold up a move for about twice `--lost-after` at most.
 - The repairer still needs a lost node that's named for an entry from `--repair-from` on, or for an
   earlier one that a planned move takes to a spare, or that a range would take as a spare if it
   answered. While there is one, only `--patience` ends the repair.

@@ -71,16 +71,19 @@ exits as it does without `--repair`.
 Like a reader, the repairer learns only by messages over the faulty network, repeats them every 25 ms,
 and fences the nodes that it reaches. No new failure starts, but nodes come back as usual. It goes on
 until nothing is left to do, or `--patience`, counted afresh, runs out. Progress is learning of
-another copy, or moving a range.
+another copy, picking a spare that has never answered, or moving a range.
 
 - It gives each sealed entry to each of its `--copies` nodes that lacks it, reading from a node that
   the record names for that entry. Entries past the end are never copied.
 - A node is lost once it has been asked for `--lost-after` without answering, and until it answers.
   The repairer keeps asking those that it still needs. `--lost-after` is 2s by default, has to be more
-  than 0s, and has no effect without `--repair`.
+  than 0s, and has no effect without `--repair`. **If it's over `--patience`, the repair may end before
+  any node is lost,** and then nothing moves.
 - In each range, a lost node that's named for any of its entries gives its place to a spare: the
   lowest-numbered node outside that range's group that isn't lost. Places are filled from the left. If
   the spares run out, the other lost nodes stay.
+- Dead spares don't keep a range from moving to a live one, if `--lost-after` is at least a second under
+  `--patience`. Once one is lost, the repairer asks the next ones together.
 - A range moves whole, by compare-and-set, in one new version of the record. It moves once each of its
   entries is on all of its new nodes, apart from lost ones that stay. Ranges are never merged, and
   empty ones never move.

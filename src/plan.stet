@@ -12,6 +12,9 @@ pub type Plan {
   // spares' earlier entries have to be read from.
   pub readonly needed: List<NodeId>,
 
+  // It would rather have picked a spare that's lost.
+  pub readonly has_lost_spare: Bool = false,
+
   // Where the repair starts. An earlier entry only matters if the move names a spare for it.
   start: EntryId = 0,
 
@@ -35,21 +38,25 @@ pub fn Plan.new(
   if vacant.is_empty() { return Plan { needed, start } }
 
   members = Set.of(old_group)
-  var group = copy old_group, filled = 0
+  var group = copy old_group, filled = 0, has_lost_spare = false
   for node in 0..node_count {
     invariant are_distinct(group) and every member in group { members.has(member) or member < node }
 
     if filled == vacant.size { break }
     if members.has(node) { continue }
     needed.push(node)
-    if lost.has(node) { continue }
+    if lost.has(node) {
+      has_lost_spare = true
+      continue
+    }
+
     group[vacant[filled]] = node
     filled += 1
   }
 
-  if filled == 0 { return Plan { needed, start } }
+  if filled == 0 { return Plan { needed, has_lost_spare, start } }
   needed.append(earlier_sources(layout, range, group, start))
-  Plan { group, needed, start }
+  Plan { group, needed, has_lost_spare, start }
 }
 
 // The places that a range's entries from `start` on go to, from the left. A few entries may leave

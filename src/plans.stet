@@ -7,6 +7,7 @@ import ./plan { Plan }
 pub type Plans {
   pub readonly by_range: List<Plan>,
   pub readonly outdated: Set<Size> = Set(),
+  pub readonly with_lost_spare: Set<Size> = Set(),
   needed_by: Map<NodeId, Set<Size>> = Map(),
 }
 
@@ -35,6 +36,12 @@ pub fn Plans.on_change(edit self, node: NodeId) {
 pub fn Plans.update(edit self, range: Size, take plan: Plan) -> Plan {
   for node in @by_range[range].needed { _ = @needed_by[node].swap_remove(range) }
   for node in plan.needed { @needed_by.get_or_insert(node, Set()).add(range) }
+  if plan.has_lost_spare {
+    @with_lost_spare.add(range)
+  } else {
+    _ = @with_lost_spare.swap_remove(range)
+  }
+
   _ = @outdated.swap_remove(range)
   replace(edit @by_range[range], plan)
 }

@@ -7,6 +7,7 @@ import ./contacts { Contacts }
 import ./errands { Errands }
 import ./inventory { Inventory }
 import ./layout { EntryId, Layout, NodeId, stripe_of }
+import ./lookout { Lookout }
 import ./messages { Request }
 import ./metadata { Record }
 import ./plan { Plan }
@@ -21,13 +22,18 @@ pub type Repair {
 
   // A move that the store hasn't confirmed. It may have been saved, so it's never taken back.
   pub readonly pending: Move? = none,
+
+  // How often a plan has picked a spare that has never answered. That's progress, since the spare
+  // will now answer or be lost, and can't count again once it has.
+  pub readonly untried_spares: Size = 0,
   start: EntryId,
   node_count: Size,
   contacts: Contacts,
   plans: Plans,
+  lookout: Lookout = Lookout(),
 
   // If there's something to ask a node about an entry, that entry is among the node's errands. A
-  // node that isn't answering is listed there for as long as a plan needs it.
+  // node that isn't answering is listed there for as long as a plan or the lookout needs it.
   errands: Errands,
 }
   claim if @pending is some(move) { @inventory.allows_move(@record.layout, move.layout, @length) }
@@ -75,7 +81,10 @@ pub fn Repair.on_timeout(edit self) -> List<Request> {
   claim every request in result { @may_send(request) }
 
   for node in @errands.nodes() {
-    if @contacts.on_timeout(node) { @plans.on_change(node) }
+    if @contacts.on_timeout(node) {
+      @plans.on_change(node)
+      @lookout.on_lost(node)
+    }
   }
 
   for range in @plans.outdated.keys() { @plan_again(range) }
@@ -84,7 +93,27 @@ pub fn Repair.on_timeout(edit self) -> List<Request> {
     if @pending?.range is some(range) { @plan_again(range) }
   }
 
+  @look_for_spares()
   @requests()
+}
+
+// Spares are only asked ahead of need while a plan has passed over one that's lost.
+fn Repair.look_for_spares(edit self) {
+  claim identical(self, Repair { ..old self, lookout: @lookout, errands: @errands })
+
+  if @plans.with_lost_spare.is_empty() {
+    for node in replace(edit @lookout, Lookout()).silent { @drop_if_unneeded(node) }
+    return
+  }
+
+  group_size = @record.layout.quorums.group_size
+  for node in @lookout.widen(group_size, @node_count, @contacts.answering) { @errands.list(node) }
+}
+
+fn Repair.drop_if_unneeded(edit self, node: NodeId) {
+  claim identical(self, Repair { ..old self, errands: @errands })
+
+  if not @plans.needs(node) and not @lookout.silent.has(node) { @errands.drop(node) }
 }
 
 // Asks whatever is unanswered. A node that isn't answering may be dead for good, so it's only sent
@@ -125,6 +154,7 @@ pub fn Repair.on_reply(edit self, node: NodeId, reply: storage.Reply) -> List<Re
 
   is_first_read = reply is :found(entry, _) and not @inventory.payloads.has(entry)
   @inventory.on_reply(node, reply)
+  @lookout.on_answer(node)
   if @contacts.on_answer(node) { @plans.on_change(node) }
   (:found(entry, _) | :absent(entry) | :copied(entry)) = reply else return @fill_window(node)
 
@@ -141,13 +171,16 @@ fn Repair.layout(self) -> read Layout {
 }
 
 fn Repair.plan_again(edit self, range: Size) {
-  claim identical(self, Repair { ..old self, plans: @plans, errands: @errands })
+  claim identical(self, Repair {
+    ..old self,
+    plans: @plans,
+    errands: @errands,
+    untried_spares: @untried_spares,
+  })
 
   layout = copy @layout()
   old_plan = @plans.update(range, Plan(layout, range, @length, @node_count, @contacts.lost, @start))
-  for node in old_plan.needed {
-    if not @plans.needs(node) { @errands.drop(node) }
-  }
+  for node in old_plan.needed { @drop_if_unneeded(node) }
 
   plan = @plans.by_range[range]
   for node in plan.needed {
@@ -164,6 +197,7 @@ fn Repair.plan_again(edit self, range: Size) {
   }
 
   if newcomers.is_empty() { return }
+  @untried_spares += newcomers.count(node => not @contacts.answering.has(node))
   for entry in max(segment.first, @start)..layout.end_of(range, @length) {
     for node in stripe_of(group, layout.quorums.copies, entry) {
       if newcomers.has(node) { @errands.add(node, entry) }

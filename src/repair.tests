@@ -84,9 +84,21 @@ test "a lost node that answers in time keeps its place, and its spare isn't aske
 test "a spare that's lost is passed over, but is picked again if it answers before the move" {
   var repair = repair_with_lost_node()
   for _ in 0..2 { expect repair.on_timeout() == fences([1, 4]) }
-  expect repair.on_timeout() == fences([1, 4, 5])
+
+  // Node 3 is asked too, along with every node that might be some range's spare.
+  expect repair.on_timeout() == fences([1, 4, 5, 3])
   _ = repair.on_reply(4, :fenced(0))
   expect repair.on_timeout() == [:node(1, :fence), :node(4, :copy(0, "a"))]
+}
+
+test "picking a spare counts once, and only if it has never answered" {
+  var repair = repair_with_lost_node()
+  has_answered = each(false, true)
+  if has_answered { _ = repair.on_reply(5, :fenced(0)) }
+  for _ in 0..2 { _ = repair.on_timeout() }
+  expect repair.untried_spares == 1
+  for _ in 0..20 { _ = repair.on_timeout() }
+  expect repair.untried_spares == if has_answered { 1 } else { 2 }
 }
 
 test "a node that a pending move replaces isn't read from, since the move may be saved already" {

@@ -229,9 +229,11 @@ fn Simulation.start_readers(edit self) {
 fn Simulation.time_out(edit self, client: Client) {
   if not @is_running(client) { return }
 
+  old_progress = @progress(client)
   old_spare = @latest_swap(client)?.spare
   @cluster.time_out(client)
   @agenda.add(timeout, :timeout(client))
+  if @progress(client) > old_progress { @last_progress = @agenda.now }
 
   // This can't keep a run going for ever, since the client comes to each live spare in its turn.
   if @latest_swap(client) is some(swap) and old_spare != swap.spare and @is_detour(swap) {
@@ -328,7 +330,7 @@ fn Simulation.progress(self, client: Client) -> Int {
       :fencing(_) => 1
       :searching(search) => 2 + search.entry() + Int(search.step == :finished)
     }
-    :repairer => @cluster.repairer.copies_known() + @cluster.store.record.version
+    :repairer => @cluster.repairer.progress() + @cluster.store.record.version
   }
 }
 

@@ -253,9 +253,10 @@ data Step {
   actors: List<Client>,  // the clients that changed or sent something
   written: Size,
   acknowledged: Size,
-  group: List<NodeId>,  // the record's current group
-  stages: List<Text>,   // how far each reader has got
-  has_detour: Bool,     // someone swapped in a spare that's down, while another is up
+  group: List<NodeId>,   // the record's current group
+  stages: List<Text>,    // how far each reader has got
+  has_detour: Bool,      // someone swapped in a spare that's down, while another is up
+  untried_spares: Size,  // how many the repairer has picked
 }
 
 fn history(scenario: Scenario) -> List<Step> {
@@ -284,6 +285,7 @@ fn history(scenario: Scenario) -> List<Step> {
       group: after.store.record.layout.current().group,
       stages: after.readers.map(reader => stage(reader)),
       has_detour: has_detour(before, after, simulation.down),
+      untried_spares: after.repairer.repair?.untried_spares else 0,
     }
 
     // An arrival that the trace doesn't show is waiting for a stalled writer.
@@ -636,7 +638,7 @@ fn copy_reported(step: Step) -> (NodeId, Size)? {
   if arrival.is_lost { none } else { (node, entry) }
 }
 
-test "a repair has --patience afresh, and again for each copy that it learns of and each move" (
+test "a repair has --patience afresh, and again for each new copy, untried spare and move" (
   seed: u64,
 ) {
   scenario = Scenario { ..impatient_scenario(seed), lost_after: 50ms }
@@ -645,11 +647,13 @@ test "a repair has --patience afresh, and again for each copy that it learns of 
   start = steps.first()?.at else return
   expect 0s <= start - plain[plain.size - 1].at <= scenario.patience
 
-  var known = Set<(NodeId, Size)>(), last_progress = start
+  var known = Set<(NodeId, Size)>(), last_progress = start, untried_spares = 0
   for step in steps {
     expect step.at - last_progress <= scenario.patience
     is_new_copy = copy_reported(step) is some(held) and known.add(held)
-    if is_new_copy or step.story.any(line => line.starts_with("repairer saves")) {
+    has_picked = step.untried_spares > untried_spares
+    untried_spares = step.untried_spares
+    if is_new_copy or has_picked or step.story.any(line => line.starts_with("repairer saves")) {
       last_progress = step.at
     }
   }
