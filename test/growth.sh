@@ -24,3 +24,19 @@ expect_seconds() {
 lossy="--entries 1000000 --nodes 20 --group 10 --loss 30 --failures 5 --outage 24h"
 expect_seconds 6 'Final length: 999995, sealed by reader 1' $lossy
 expect_seconds 16 'Repair: 303790 short before, 18513 short after' $lossy --repair
+
+# Eight times the entries take about eight times as long, whoever adds ranges or goes through them.
+expect_even_growth() {
+  short=$(cpu_seconds "$@" --entries 62500)
+  long=$(cpu_seconds "$@" --entries 500000)
+  [ "$(grep -c '  nodes ' out)" -ge 20000 ] || { echo "$*: too few ranges to tell"; exit 1; }
+  awk "BEGIN { exit !($long < 18 * $short) }" ||
+    { echo "$*: took $long s, against $short s for an eighth of the entries"; exit 1; }
+}
+
+small="--nodes 20 --group 10 --loss 30"
+expect_even_growth $small --writer stall --readers 10
+expect_even_growth $small --repair
+
+# Here most ranges have to move, and some never can.
+expect_even_growth $small --repair --failures 8 --outage 24h
