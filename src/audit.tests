@@ -7,8 +7,8 @@ import ./network { Packet }
 import ./storage { Node }
 
 fn nodes_named(layout: Layout, entry: EntryId) -> Set<NodeId> {
-  var group = layout.segments[0].group
-  for segment in layout.segments {
+  var group = layout.segments.at(0).group
+  for segment in layout.segments.list() {
     if segment.first <= entry { group = segment.group }
   }
 
@@ -110,9 +110,9 @@ fn Audit.changed_seal(self, cluster: Cluster, sent: [Packet]) -> Text? {
     )
   }
 
-  for at, segment in @record.layout.segments {
+  for at, segment in @record.layout.segments.list() {
     for node in segment.group {
-      if not record.layout.segments[at].group.has(node) and not may_leave.has(node) {
+      if not record.layout.segments.at(at).group.has(node) and not may_leave.has(node) {
         return "node {node} gave up a place that's for no entry of the repair"
       }
     }
@@ -132,7 +132,7 @@ fn Audit.changed_seal(self, cluster: Cluster, sent: [Packet]) -> Text? {
 // The next version differs only in the group of one range, and that range has entries.
 fn is_one_move(before: Record, after: Record) -> Bool {
   :sealed(seal) = before.state else return false
-  (was, now) = (before.layout.segments, after.layout.segments)
+  (was, now) = (before.layout.segments.list(), after.layout.segments.list())
   moved = now.filter(segment => not was.has(segment))
   after.version == before.version + 1
     and after.state == before.state
@@ -220,7 +220,7 @@ fn stray_request(cluster: Cluster, sent: [Packet], start: Int) -> Text? {
 
     if request is :read(entry) | :copy(entry, _)
         and (start >= seal.length
-          or record.layout.segments.any(segment => entry < segment.first <= start)) {
+          or record.layout.segments.list().any(segment => entry < segment.first <= start)) {
       return "the repairer asked about entry {entry}, whose range ends before {start}"
     }
   }

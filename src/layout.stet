@@ -1,5 +1,6 @@
 // Where entries go: which group of nodes holds each range of the log, and how entries are striped
 // over a group.
+import ./versioned_list { VersionedList }
 
 // Nodes and entries are both numbered from 0.
 pub type NodeId = Size
@@ -12,17 +13,18 @@ pub data Quorums { group_size: Size, copies: Size, acks: Size }
 // A group holds the entries from `first` up to where the next segment starts.
 pub data Segment { first: EntryId, group: List<NodeId> }
 
-// Every client, and every packet from the store, has a layout, so they share its segments.
+// Every client, and every packet from the store, has a layout, so they share its segments. A long
+// log has very many, so a swap or a move doesn't copy them all either.
 pub type Layout {
   pub readonly quorums: Quorums,
-  pub readonly segments: Frozen<List<Frozen<Segment>>>,
+  pub readonly segments: VersionedList<Frozen<Segment>>,
 }
-  claim @segments.size > 0 and @segments[0].first == 0
+  claim @segments.size > 0 and @segments.at(0).first == 0
   claim every j in 0..@segments.size {
-    every i in 0..j { @segments[i].first < @segments[j].first }
+    every i in 0..j { @segments.at(i).first < @segments.at(j).first }
   }
-  claim every segment in @segments {
-    segment.group.size == @quorums.group_size and are_distinct(segment.group)
+  claim every at in 0..@segments.size {
+    @segments.at(at).group.size == @quorums.group_size and are_distinct(@segments.at(at).group)
   }
 
 pub spec fn are_distinct(nodes: [NodeId]) -> Bool {
@@ -36,32 +38,45 @@ pub fn Layout.new(quorums: Quorums) -> Layout {
   claim result.quorums == quorums and result.current().first == 0
 
   group = List.filled_by(quorums.group_size, node => NodeId(node))
-  Layout { quorums, segments: Frozen.of([Frozen.of(Segment { first: 0, group })]) }
+  segments = VersionedList<Frozen<Segment>>().with_item(0, Frozen.of(Segment { first: 0, group }))
+  Layout { quorums, segments }
 }
 
 // The last segment, which has no end until the log is sealed.
-pub fn Layout.current(self) -> read Segment { @segments[@segments.size - 1] }
+pub fn Layout.current(self) -> read Segment { @segments.at(@segments.size - 1) }
 
 // The position of the segment that holds an entry.
 pub fn Layout.range_of(self, entry: EntryId) -> Size {
-  claim result < @segments.size and @segments[result].first <= entry
-  claim every at in result + 1..@segments.size { @segments[at].first > entry }
+  claim result < @segments.size and @segments.at(result).first <= entry
+  claim every at in result + 1..@segments.size { @segments.at(at).first > entry }
 
   // Until the log is sealed, nearly every entry that's asked about is in the last one.
   if @current().first <= entry { return @segments.size - 1 }
-  @segments.partition_point(segment => segment.first <= entry) - 1
+
+  var low = 0, high = @segments.size - 1
+  while high - low > 1 {
+    invariant 0 <= low < high < @segments.size
+    invariant @segments.at(low).first <= entry < @segments.at(high).first
+
+    middle = (low + high) / 2
+    if @segments.at(middle).first <= entry { low = middle } else { high = middle }
+  }
+
+  low
 }
 
 pub fn Layout.segment_of(self, entry: EntryId) -> read Segment {
-  claim @segments.has(result) and result.first <= entry
-  claim every other in @segments { other.first <= result.first or other.first > entry }
+  claim result == @segments.at(@range_of(entry)) and result.first <= entry
+  claim every at in 0..@segments.size {
+    @segments.at(at).first <= result.first or @segments.at(at).first > entry
+  }
 
-  @segments[@range_of(entry)]
+  @segments.at(@range_of(entry))
 }
 
 // Where a range ends, in a log that's sealed at `length`.
 pub fn Layout.end_of(self, range: Size, length: Size) -> EntryId {
-  @segments.get(range + 1)?.first else length
+  if range + 1 < @segments.size { @segments.at(range + 1).first } else { length }
 }
 
 // The nodes that an entry is sent to.
@@ -117,17 +132,20 @@ pub fn Layout.swapped(self, swap: Swap, first: EntryId) -> Layout {
   claim result.current().first == first
 
   group = @current().group.map(node => if node == swap.failed { swap.spare } else { node })
-  var segments = copy @segments.value
-  if @current().first == first { _ = segments.pop() }  // That segment would hold nothing.
-  segments.push(Frozen.of(Segment { first, group }))
-  Layout { quorums: @quorums, segments: Frozen.of(segments) }
+
+  // The last segment is replaced if it would hold nothing.
+  range = if @current().first == first { @segments.size - 1 } else { @segments.size }
+  Layout {
+    quorums: @quorums,
+    segments: @segments.with_item(range, Frozen.of(Segment { first, group })),
+  }
 }
 
 // The layouts differ at most in their groups.
 pub spec fn Layout.has_ranges_of(self, other: Layout) -> Bool {
   @quorums == other.quorums
     and @segments.size == other.segments.size
-    and every at in 0..@segments.size { @segments[at].first == other.segments[at].first }
+    and every at in 0..@segments.size { @segments.at(at).first == other.segments.at(at).first }
 }
 
 // Gives a whole range to another group.
@@ -144,7 +162,6 @@ pub fn Layout.regrouped(self, range: Size, group: [NodeId]) -> Layout {
       }
   }
 
-  var segments = copy @segments.value
-  segments[range] = Frozen.of(Segment { first: segments[range].first, group })
-  Layout { quorums: @quorums, segments: Frozen.of(segments) }
+  segment = Frozen.of(Segment { first: @segments.at(range).first, group })
+  Layout { quorums: @quorums, segments: @segments.with_item(range, segment) }
 }

@@ -29,7 +29,7 @@ pub fn record_change(record: Record) -> Text {
 pub fn saved_move(cluster: Cluster) -> Text {
   repair = cluster.repairer.repair else panic("only a repair saves a move")
   move = repair.pending else panic("a move is pending until it's known to be saved")
-  segment = move.layout.segments[move.range]
+  segment = move.layout.segments.at(move.range)
   entries = entry_range(segment.first, move.layout.end_of(move.range, repair.length))
   "version {cluster.store.record.version}: {entries} moved to {node_list(segment.group)}"
 }

@@ -31,7 +31,7 @@ pub fn Plan.new(
   lost: Set<NodeId>,
   start: EntryId = 0,
 ) -> Plan {
-  old_group = layout.segments[range].group
+  old_group = layout.segments.at(range).group
   places = named_places(layout, range, length, start)
   var needed = places.map(place => old_group[place])
   vacant = places.filter(place => lost.has(old_group[place]))
@@ -62,7 +62,7 @@ pub fn Plan.new(
 // The places that a range's entries from `start` on go to, from the left. A few entries may leave
 // some out.
 fn named_places(layout: Layout, range: Size, length: Size, start: EntryId) -> List<Size> {
-  first = max(layout.segments[range].first, start)
+  first = max(layout.segments.at(range).first, start)
   entries = layout.end_of(range, length) - first
   if entries <= 0 { return [] }
 
@@ -73,7 +73,7 @@ fn named_places(layout: Layout, range: Size, length: Size, start: EntryId) -> Li
 
 // The nodes that are named for those entries before `start` that a move to `group` gives a spare.
 fn earlier_sources(layout: Layout, range: Size, group: [NodeId], start: EntryId) -> List<NodeId> {
-  first = layout.segments[range].first
+  first = layout.segments.at(range).first
   var sources = Set<NodeId>()
 
   // The stripes repeat once they've gone round the group.
@@ -103,7 +103,7 @@ pub fn Plan.try_move(
     return none
   }
 
-  for entry in reverse layout.segments[range].first..layout.end_of(range, length) {
+  for entry in reverse layout.segments.at(range).first..layout.end_of(range, length) {
     if not is_in_place(entry, layout, group, inventory, lost, @start) {
       @obstacle = entry
       return none

@@ -90,7 +90,7 @@ fn sealed_length(cluster: Cluster) -> EntryId? {
 
 fn Printout.expect_true_placement(self, cluster: Cluster) {
   record = cluster.store.record
-  segments = record.layout.segments
+  segments = record.layout.segments.list()
   expect @heading == "Placement, from version {record.version} of the record:"
   expect @ranges.size == segments.size
   for at, range in @ranges {

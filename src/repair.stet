@@ -189,7 +189,7 @@ fn Repair.plan_again(edit self, range: Size) {
 
   // A node that's new to its place has to be given that place's entries.
   group = plan.group else return
-  segment = layout.segments[range]
+  segment = layout.segments.at(range)
   old_group = old_plan.group else segment.group
   var newcomers = Set<NodeId>()
   for place, node in group {

@@ -69,7 +69,7 @@ fn last_entry(length: Size) -> Text {
 
 // One line for each range of entries, with the group that holds it.
 fn placement(record: Record) -> Text {
-  segments = record.layout.segments
+  segments = record.layout.segments.list()
   ranges = List.filled_by(segments.size, at => {
     entry_range(segments[at].first, segments.get(at + 1)?.first else record.seal()?.length)
   })

@@ -19,7 +19,7 @@ pub fn Survey.new(cluster: Cluster, down: Set<NodeId>, start: Int) -> Survey {
   layout = cluster.store.record.layout
   seal = cluster.store.record.seal() else panic("only a sealed log is surveyed")
   var ranges = List<RangeSurvey>()
-  for at, segment in layout.segments {
+  for at, segment in layout.segments.list() {
     end = layout.end_of(at, seal.length)
     var range = RangeSurvey { segment, end }
     for entry in max(segment.first, start)..end {
