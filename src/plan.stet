@@ -19,7 +19,7 @@ pub type Plan {
   start: EntryId = 0,
 
   // The entry that held up the move when it was last looked at.
-  obstacle: EntryId? = none,
+  pub readonly obstacle: EntryId? = none,
 }
   claim if @group is some(group) { are_distinct(group) }
 
@@ -98,7 +98,7 @@ pub fn Plan.try_move(
 
   group = try @group
 
-  // This is asked at every timeout, so it starts with the entries that are likeliest to be missing.
+  // This may be asked many times, so it starts with the entries that are likeliest to be missing.
   if @obstacle is some(entry) and not is_in_place(entry, layout, group, inventory, lost, @start) {
     return none
   }

@@ -1,5 +1,7 @@
 // The plan for each range, and which plans are out of date. A log can have many ranges, so only
-// those that depend on a node are planned again when it's lost or answers.
+// those that depend on a node are planned again when it's lost or answers, and a move that's held
+// up is only tried again once there's news of the entry that it waits for.
+import sorted { SortedSet }
 import ./inventory { Inventory }
 import ./layout { EntryId, Layout, NodeId }
 import ./plan { Plan }
@@ -9,6 +11,10 @@ pub type Plans {
   pub readonly outdated: Set<Size> = Set(),
   pub readonly with_lost_spare: Set<Size> = Set(),
   needed_by: Map<NodeId, Set<Size>> = Map(),
+
+  // A range that's to move is either in `to_try`, or held up by one of its entries.
+  to_try: SortedSet<Size> = SortedSet(),
+  held_up_by: Map<EntryId, Size> = Map(),
 }
 
 // At first no node is lost, so no range is to move.
@@ -32,6 +38,11 @@ pub fn Plans.on_change(edit self, node: NodeId) {
   if @needed_by.get(node) is some(ranges) { @outdated.add_all(ranges) }
 }
 
+// A node has said that it holds an entry.
+pub fn Plans.on_copy(edit self, entry: EntryId) {
+  if @held_up_by.swap_remove(entry) is some(range) { _ = @to_try.add(range) }
+}
+
 // Returns the range's old plan.
 pub fn Plans.update(edit self, range: Size, take plan: Plan) -> Plan {
   for node in @by_range[range].needed { _ = @needed_by[node].swap_remove(range) }
@@ -42,13 +53,14 @@ pub fn Plans.update(edit self, range: Size, take plan: Plan) -> Plan {
     _ = @with_lost_spare.swap_remove(range)
   }
 
+  if plan.group is not none { _ = @to_try.add(range) }
   _ = @outdated.swap_remove(range)
   replace(edit @by_range[range], plan)
 }
 
 pub data Move { range: Size, layout: Layout }
 
-// Moves the first range that's ready to, if any is.
+// Moves the first range that's ready to, if any is. The caller then has to update its plan.
 pub fn Plans.next_move(
   edit self,
   layout: Layout,
@@ -58,10 +70,13 @@ pub fn Plans.next_move(
 ) -> Move? {
   claim if result is some(move) { inventory.allows_move(layout, move.layout, length) }
 
-  for range, edit plan in @by_range {
+  while @to_try.pop_first() is some(range) {
+    edit plan = @by_range[range]
     if plan.try_move(layout, range, length, inventory, lost) is some(moved) {
       return Move { range, layout: moved }
     }
+
+    if plan.obstacle is some(entry) { @held_up_by[entry] = range }
   }
 
   none

@@ -1,3 +1,4 @@
+import random
 import ./layout { Quorums, Swap }
 
 // Entries 0 to 4 are on nodes 0 and 1, and entries 5 to 9 on nodes 2 and 1. Node 3 is spare.
@@ -32,6 +33,7 @@ test "a range that isn't ready holds up no later one" {
   for entry in 1..10 {
     expect plans.next_move(two_ranges(), 10, inventory, lost) is none
     for node in [1, 3] { inventory.on_reply(node, :found(entry, "x")) }
+    plans.on_copy(entry)
   }
 
   expect plans.next_move(two_ranges(), 10, inventory, lost)
@@ -41,4 +43,31 @@ test "a range that isn't ready holds up no later one" {
 test "a node that's only named before the start isn't needed" {
   plans = Plans(two_ranges(), 10, 4, start: 5)
   expect [0, 1, 2, 3].filter(node => plans.needs(node)) == [1, 2]
+}
+
+test "whatever order the copies come in, the move is of the first range that's ready" (seed: u64) {
+  var rng = random.new(seed), layout = two_ranges(), inventory = Inventory()
+  lost = Set<NodeId>.of([0, 2])
+  var plans = Plans(layout, 10, 4)
+  for range in [1, 0] { _ = plans.update(range, Plan(layout, range, 10, 4, lost)) }
+
+  for _ in 0..12 {
+    for _ in 0..rng.below(20) {
+      entry = rng.below(10)
+      inventory.on_reply(if rng.chance(0.5) { 1 } else { 3 }, :found(entry, "x"))
+      plans.on_copy(entry)
+    }
+
+    ready = [0, 1].filter(range => {
+      var plan = Plan(layout, range, 10, 4, lost)
+      plan.try_move(layout, range, 10, inventory, lost) is not none
+    })
+
+    move = plans.next_move(layout, 10, inventory, lost)
+    expect move?.range == ready.first()
+    if move is some(made) {
+      layout = made.layout
+      _ = plans.update(made.range, Plan(layout, made.range, 10, 4, lost))
+    }
+  }
 }

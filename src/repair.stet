@@ -158,6 +158,7 @@ pub fn Repair.on_reply(edit self, node: NodeId, reply: storage.Reply) -> List<Re
   if @contacts.on_answer(node) { @plans.on_change(node) }
   (:found(entry, _) | :absent(entry) | :copied(entry)) = reply else return @fill_window(node)
 
+  if reply is not :absent(_) { @plans.on_copy(entry) }
   @errands.put_back(node, entry)
   var requests = @fill_window(node)
   if is_first_read { requests.append(@hand_out(entry)) }
