@@ -1,6 +1,7 @@
 #!/bin/sh
-# Tests that the built program, $PROGRAM, takes seconds for a log with very many ranges.
+# Tests that the built program, $PROGRAM, takes seconds for a log with very many ranges or failures.
 set -e
+ulimit -t 300  # So that a run that would take an hour fails sooner.
 
 # Prints the CPU seconds that a run takes, which a busy machine hardly changes. It has to be sealed,
 # but a repair may leave it short.
@@ -24,6 +25,11 @@ expect_seconds() {
 lossy="--entries 1000000 --nodes 20 --group 10 --loss 30 --failures 5 --outage 24h"
 expect_seconds 6 'Final length: 999995, sealed by reader 1' $lossy
 expect_seconds 16 'Repair: 303790 short before, 18513 short after' $lossy --repair
+
+failing="--entries 100000 --nodes 20000 --failures 10000 --outage 1h --repair"
+expect_seconds 3 'Repair: 58227 short before, 56470 short after' $failing
+expect_seconds 3 'Repair from entry 56483: 1744 short before, 0 short after' $failing \
+  --repair-from 56483
 
 # Eight times the entries take about eight times as long, whoever adds ranges or goes through them.
 expect_even_growth() {
