@@ -46,3 +46,15 @@ expect_even_growth $small --repair
 
 # Here most ranges have to move, and some never can.
 expect_even_growth $small --repair --failures 8 --outage 24h
+
+# The same goes for eight times the failures, which leave nearly every range on lost nodes.
+expect_even_failures() {
+  few=$(cpu_seconds "$@" --entries 50000 --failures 2500)
+  many=$(cpu_seconds "$@" --entries 400000 --failures 20000)
+  [ "$(grep -c ' unreadable$' out)" -ge 10000 ] || { echo "$*: too few stuck ranges"; exit 1; }
+  awk "BEGIN { exit !($many < 18 * $few) }" ||
+    { echo "$*: took $many s, against $few s for an eighth of the failures"; exit 1; }
+}
+
+expect_even_failures --nodes 100000 --outage 24h --repair
+expect_even_failures --nodes 100000 --outage 24h --repair --acks 3 --loss 0
