@@ -3,17 +3,31 @@
 import ./inventory { Inventory }
 import ./layout { EntryId, Layout, NodeId, are_distinct, nodes_in, stripe_of }
 
+// The lowest-numbered nodes that aren't lost. A group's worth is enough for any range, since each
+// of them that's in its group already leaves one place fewer to fill.
+pub type Candidates { lowest: List<NodeId>, node_count: Size }
+
+pub fn Candidates.new(node_count: Size, group_size: Size, lost: Set<NodeId>) -> Candidates {
+  var lowest = List<NodeId>()
+  for node in 0..node_count {
+    if lowest.size == group_size { break }
+    if not lost.has(node) { lowest.push(node) }
+  }
+
+  Candidates { lowest, node_count }
+}
+
 pub type Plan {
   // The group that the range is to move to, if it's to move.
   pub readonly group: List<NodeId>? = none,
 
   // The nodes that this plan depends on: those that are named for an entry from `start` on, the
-  // spares that it picked, the lost nodes that it would rather have picked, and the nodes that the
-  // spares' earlier entries have to be read from.
+  // spares that it picked, and the nodes that the spares' earlier entries have to be read from.
   pub readonly needed: List<NodeId>,
 
-  // It would rather have picked a spare that's lost.
-  pub readonly has_lost_spare: Bool = false,
+  // If it would rather have picked spares that are lost, they're below this node. They aren't
+  // listed, since thousands of ranges may pass over the same thousands of nodes.
+  pub readonly passed_below: NodeId? = none,
 
   // Where the repair starts. An earlier entry only matters if the move names a spare for it.
   start: EntryId = 0,
@@ -27,7 +41,7 @@ pub fn Plan.new(
   layout: Layout,
   range: Size,
   length: Size,
-  node_count: Size,
+  candidates: Candidates,
   lost: Set<NodeId>,
   start: EntryId = 0,
 ) -> Plan {
@@ -37,26 +51,25 @@ pub fn Plan.new(
   vacant = places.filter(place => lost.has(old_group[place]))
   if vacant.is_empty() { return Plan { needed, start } }
 
-  members = Set.of(old_group)
-  var group = copy old_group, filled = 0, has_lost_spare = false
-  for node in 0..node_count {
-    invariant are_distinct(group) and every member in group { members.has(member) or member < node }
+  var members = Set.of(old_group), group = copy old_group, filled = 0, end = candidates.node_count
+  for node in candidates.lowest {
+    invariant are_distinct(group) and every member in group { members.has(member) }
 
-    if filled == vacant.size { break }
-    if members.has(node) { continue }
+    if not members.add(node) { continue }
     needed.push(node)
-    if lost.has(node) {
-      has_lost_spare = true
-      continue
-    }
-
     group[vacant[filled]] = node
     filled += 1
+    if filled == vacant.size {
+      end = node + 1
+      break
+    }
   }
 
-  if filled == 0 { return Plan { needed, has_lost_spare, start } }
+  // Each node before `end` is an old member, a spare that was picked, or a spare that's lost.
+  passed_below = if members.count(node => node < end) < end { some(end) } else { none }
+  if filled == 0 { return Plan { needed, passed_below, start } }
   needed.append(earlier_sources(layout, range, group, start))
-  Plan { group, needed, has_lost_spare, start }
+  Plan { group, needed, passed_below, start }
 }
 
 // The places that a range's entries from `start` on go to, from the left. A few entries may leave

@@ -4,13 +4,15 @@
 import sorted { SortedSet }
 import ./inventory { Inventory }
 import ./layout { EntryId, Layout, NodeId }
-import ./plan { Plan }
+import ./plan { Candidates, Plan }
 
 pub type Plans {
   pub readonly by_range: List<Plan>,
   pub readonly outdated: Set<Size> = Set(),
-  pub readonly with_lost_spare: Set<Size> = Set(),
   needed_by: Map<NodeId, Set<Size>> = Map(),
+
+  // The ranges that passed over a lost spare, each with its plan's `passed_below`.
+  passed_below: Map<Size, NodeId> = Map(),
 
   // A range that's to move is either in `to_try`, or held up by one of its entries.
   to_try: SortedSet<Size> = SortedSet(),
@@ -20,8 +22,9 @@ pub type Plans {
 // At first no node is lost, so no range is to move.
 pub fn Plans.new(layout: Layout, length: Size, node_count: Size, start: EntryId = 0) -> Plans {
   var plans = Plans { by_range: [] }
+  candidates = Candidates(node_count, layout.quorums.group_size, Set())
   for range in 0..layout.segments.size {
-    plan = Plan(layout, range, length, node_count, Set(), start)
+    plan = Plan(layout, range, length, candidates, Set(), start)
     for node in plan.needed { plans.needed_by.get_or_insert(node, Set()).add(range) }
     plans.by_range.push(plan)
   }
@@ -33,9 +36,18 @@ pub fn Plans.needs(self, node: NodeId) -> Bool {
   @needed_by.get(node) is some(ranges) and not ranges.is_empty()
 }
 
-// A node has been lost, or has answered after it was.
-pub fn Plans.on_change(edit self, node: NodeId) {
+pub fn Plans.has_lost_spare(self) -> Bool { not @passed_below.is_empty() }
+
+pub fn Plans.on_lost(edit self, node: NodeId) {
   if @needed_by.get(node) is some(ranges) { @outdated.add_all(ranges) }
+}
+
+// A lost node has answered.
+pub fn Plans.on_return(edit self, node: NodeId) {
+  if @needed_by.get(node) is some(ranges) { @outdated.add_all(ranges) }
+  for range, end in @passed_below {
+    if node < end { @outdated.add(range) }
+  }
 }
 
 // A node has said that it holds an entry.
@@ -47,10 +59,10 @@ pub fn Plans.on_copy(edit self, entry: EntryId) {
 pub fn Plans.update(edit self, range: Size, take plan: Plan) -> Plan {
   for node in @by_range[range].needed { _ = @needed_by[node].swap_remove(range) }
   for node in plan.needed { @needed_by.get_or_insert(node, Set()).add(range) }
-  if plan.has_lost_spare {
-    @with_lost_spare.add(range)
+  if plan.passed_below is some(end) {
+    @passed_below[range] = end
   } else {
-    _ = @with_lost_spare.swap_remove(range)
+    _ = @passed_below.swap_remove(range)
   }
 
   if plan.group is not none { _ = @to_try.add(range) }

@@ -6,29 +6,40 @@ fn two_ranges() -> Layout {
   Layout(Quorums { group_size: 2, copies: 2, acks: 1 }).swapped(Swap { failed: 0, spare: 2 }, 5)
 }
 
+fn plan_for(layout: Layout, range: Size, lost: Set<NodeId>) -> Plan {
+  Plan(layout, range, 10, Candidates(4, 2, lost), lost)
+}
+
 test "a change in a node outdates just the plans that need it" {
   (node, ranges) = each((0, "[0]"), (1, "[0, 1]"), (3, "[]"))
   var plans = Plans(two_ranges(), 10, 4)
-  plans.on_change(node)
+  if each(false, true) { plans.on_lost(node) } else { plans.on_return(node) }
   expect "{plans.outdated.keys()}" == ranges
 }
 
 test "a spare is needed only while a plan has it" {
   var plans = Plans(two_ranges(), 10, 4)
-  plans.on_change(0)
-  _ = plans.update(0, Plan(two_ranges(), 0, 10, 4, Set.of([0, 2])))
+  plans.on_lost(0)
+  _ = plans.update(0, plan_for(two_ranges(), 0, Set.of([0, 2])))
   expect plans.needs(3) and plans.outdated.is_empty()
 
-  expect plans.update(0, Plan(two_ranges(), 0, 10, 4, Set())).group == [3, 1]
-  expect not plans.needs(3) and plans.needs(2)
+  expect plans.update(0, plan_for(two_ranges(), 0, Set())).group == [3, 1]
+  expect not plans.needs(3) and plans.needs(2) and not plans.has_lost_spare()
+}
+
+test "a plan that passed over a lost spare is outdated when that answers" {
+  var plans = Plans(two_ranges(), 10, 4)
+  _ = plans.update(0, plan_for(two_ranges(), 0, Set.of([0, 2])))
+  plans.on_return(4)
+  expect plans.has_lost_spare() and plans.outdated.is_empty()
+  plans.on_return(2)
+  expect plans.outdated.has(0)
 }
 
 test "a range that isn't ready holds up no later one" {
   lost = Set<NodeId>.of([0, 2])
   var plans = Plans(two_ranges(), 10, 4), inventory = Inventory()
-  for range in 0..2 {
-    _ = plans.update(range, Plan(two_ranges(), range, 10, 4, lost))
-  }
+  for range in 0..2 { _ = plans.update(range, plan_for(two_ranges(), range, lost)) }
 
   for entry in 1..10 {
     expect plans.next_move(two_ranges(), 10, inventory, lost) is none
@@ -49,7 +60,7 @@ test "whatever order the copies come in, the move is of the first range that's r
   var rng = random.new(seed), layout = two_ranges(), inventory = Inventory()
   lost = Set<NodeId>.of([0, 2])
   var plans = Plans(layout, 10, 4)
-  for range in [1, 0] { _ = plans.update(range, Plan(layout, range, 10, 4, lost)) }
+  for range in [1, 0] { _ = plans.update(range, plan_for(layout, range, lost)) }
 
   for _ in 0..12 {
     for _ in 0..rng.below(20) {
@@ -59,7 +70,7 @@ test "whatever order the copies come in, the move is of the first range that's r
     }
 
     ready = [0, 1].filter(range => {
-      var plan = Plan(layout, range, 10, 4, lost)
+      var plan = plan_for(layout, range, lost)
       plan.try_move(layout, range, 10, inventory, lost) is not none
     })
 
@@ -67,7 +78,7 @@ test "whatever order the copies come in, the move is of the first range that's r
     expect move?.range == ready.first()
     if move is some(made) {
       layout = made.layout
-      _ = plans.update(made.range, Plan(layout, made.range, 10, 4, lost))
+      _ = plans.update(made.range, plan_for(layout, made.range, lost))
     }
   }
 }

@@ -10,7 +10,7 @@ import ./layout { EntryId, Layout, NodeId, stripe_of }
 import ./lookout { Lookout }
 import ./messages { Request }
 import ./metadata { Record }
-import ./plan { Plan }
+import ./plan { Candidates, Plan }
 import ./plans { Move, Plans }
 import ./storage
 
@@ -29,6 +29,9 @@ pub type Repair {
   start: EntryId,
   node_count: Size,
   contacts: Contacts,
+
+  // These are worked out again when they're needed, if a node has been lost or has come back.
+  candidates: Candidates? = none,
   plans: Plans,
   lookout: Lookout = Lookout(),
 
@@ -82,7 +85,8 @@ pub fn Repair.on_timeout(edit self) -> List<Request> {
 
   for node in @errands.nodes() {
     if @contacts.on_timeout(node) {
-      @plans.on_change(node)
+      @candidates = none
+      @plans.on_lost(node)
       @lookout.on_lost(node)
     }
   }
@@ -101,7 +105,7 @@ pub fn Repair.on_timeout(edit self) -> List<Request> {
 fn Repair.look_for_spares(edit self) {
   claim identical(self, Repair { ..old self, lookout: @lookout, errands: @errands })
 
-  if @plans.with_lost_spare.is_empty() {
+  if not @plans.has_lost_spare() {
     for node in replace(edit @lookout, Lookout()).silent { @drop_if_unneeded(node) }
     return
   }
@@ -155,7 +159,11 @@ pub fn Repair.on_reply(edit self, node: NodeId, reply: storage.Reply) -> List<Re
   is_first_read = reply is :found(entry, _) and not @inventory.payloads.has(entry)
   @inventory.on_reply(node, reply)
   @lookout.on_answer(node)
-  if @contacts.on_answer(node) { @plans.on_change(node) }
+  if @contacts.on_answer(node) {
+    @candidates = none
+    @plans.on_return(node)
+  }
+
   (:found(entry, _) | :absent(entry) | :copied(entry)) = reply else return @fill_window(node)
 
   if reply is not :absent(_) { @plans.on_copy(entry) }
@@ -174,13 +182,17 @@ fn Repair.layout(self) -> read Layout {
 fn Repair.plan_again(edit self, range: Size) {
   claim identical(self, Repair {
     ..old self,
+    candidates: @candidates,
     plans: @plans,
     errands: @errands,
     untried_spares: @untried_spares,
   })
 
   layout = copy @layout()
-  old_plan = @plans.update(range, Plan(layout, range, @length, @node_count, @contacts.lost, @start))
+  lost = @contacts.lost
+  candidates = @candidates.take() else Candidates(@node_count, layout.quorums.group_size, lost)
+  old_plan = @plans.update(range, Plan(layout, range, @length, candidates, lost, @start))
+  @candidates = candidates
   for node in old_plan.needed { @drop_if_unneeded(node) }
 
   plan = @plans.by_range[range]

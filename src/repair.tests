@@ -86,7 +86,7 @@ test "a spare that's lost is passed over, but is picked again if it answers befo
   for _ in 0..2 { expect repair.on_timeout() == fences([1, 4]) }
 
   // Node 3 is asked too, along with every node that might be some range's spare.
-  expect repair.on_timeout() == fences([1, 4, 5, 3])
+  expect repair.on_timeout() == fences([1, 5, 3, 4])
   _ = repair.on_reply(4, :fenced(0))
   expect repair.on_timeout() == [:node(1, :fence), :node(4, :copy(0, "a"))]
 }
