@@ -66,7 +66,9 @@
   if any of them is from `--repair-from` on.
 - It sends a node only a fence until that node answers, and again while it's lost. Any other node is
   asked about at most 64 entries at a time, or fewer while it's asking over 512 nodes.
-- It finds nodes lost, picks spares and proposes a move at its 25 ms timeouts, one range at a time. So
+- While over 64 nodes are lost, one that has been lost for a second is only asked about once a second
+  from then on, until it answers. It doesn't count toward the 512.
+- The repairer finds nodes lost, picks spares and proposes a move at its 25 ms timeouts, one range at a time. So
   a node is lost up to 50 ms after `--lost-after`, and never sooner.
 - A spare isn't asked until it's picked, unless some range has passed over a lost one. Then the repairer
   asks the lowest-numbered nodes, over twice as many at each timeout, until `--group` of them answer.

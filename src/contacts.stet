@@ -2,6 +2,11 @@
 // the log depends on its being right.
 import ./layout { NodeId }
 
+// Up to this many lost nodes are all asked at every timeout. If there are more, each still is for
+// its first `close_watch` timeouts, since it may only have been slow.
+const few_lost = 64
+const close_watch = 40
+
 pub type Contacts {
   // A node is lost once it has been asked for this many whole periods between timeouts.
   lost_after: Size,
@@ -32,6 +37,11 @@ pub fn Contacts.on_timeout(edit self, node: NodeId) -> Bool {
   if timeouts <= @lost_after { return false }
   _ = @answering.swap_remove(node)
   @lost.add(node)
+}
+
+// The node needn't be asked at every timeout any more.
+pub fn Contacts.may_rest(self, node: NodeId) -> Bool {
+  @lost.size > few_lost and @timeouts.get(node) is some(count) and count > @lost_after + close_watch
 }
 
 test "a node is lost after whole periods of silence, and only until it answers" {

@@ -9,23 +9,56 @@ const max_window = 64
 // Very many nodes share this many instead, since a crowded network is slow to simulate.
 const all_windows = 32_768
 
+// Each resting node has its turn once in this many timeouts.
+const rest_timeouts = 40
+
 type Queue { waiting: Deque<EntryId> = Deque(), asked: Set<EntryId> = Set() }
 
-pub type Errands { queues: Map<NodeId, Queue> = Map() }
+pub type Errands {
+  queues: Map<NodeId, Queue> = Map(),
+
+  // The queues of nodes that are only asked now and then, and so cost nothing at most timeouts.
+  resting: Map<NodeId, Queue> = Map(),
+  next_turn: Size = 0,
+}
 
 pub fn Errands.new() -> Errands { Errands {} }
 
-pub fn Errands.is_empty(self) -> Bool { @queues.is_empty() }
+pub fn Errands.is_empty(self) -> Bool { @queues.is_empty() and @resting.is_empty() }
+
+// The nodes that are listed, and aren't resting.
 pub fn Errands.nodes(self) -> List<NodeId> { @queues.keys() }
 
 pub fn Errands.add(edit self, node: NodeId, entry: EntryId) {
-  @queues.get_or_insert(node, Queue {}).waiting.push_back(entry)
+  edit queues = if @resting.has(node) { @resting } else { @queues }
+  queues.get_or_insert(node, Queue {}).waiting.push_back(entry)
 }
 
 // Puts a node on the list, even with no entries to ask it about.
-pub fn Errands.list(edit self, node: NodeId) { _ = @queues.get_or_insert(node, Queue {}) }
+pub fn Errands.list(edit self, node: NodeId) {
+  if not @resting.has(node) { _ = @queues.get_or_insert(node, Queue {}) }
+}
 
-pub fn Errands.drop(edit self, node: NodeId) { _ = @queues.swap_remove(node) }
+pub fn Errands.drop(edit self, node: NodeId) {
+  _ = @queues.swap_remove(node)
+  _ = @resting.swap_remove(node)
+}
+
+pub fn Errands.rest(edit self, node: NodeId) {
+  if @queues.swap_remove(node) is some(queue) { @resting[node] = queue }
+}
+
+pub fn Errands.wake(edit self, node: NodeId) {
+  if @resting.swap_remove(node) is some(queue) { @queues[node] = queue }
+}
+
+// The resting nodes to ask at this timeout.
+pub fn Errands.take_turns(edit self) -> List<NodeId> {
+  List.filled_by(@resting.size.ceil_div(rest_timeouts), _ => {
+    @next_turn = (@next_turn + 1) % @resting.size
+    @resting.key_at(@next_turn)
+  })
+}
 
 // The next entry to ask a node about, if its window has room. The entry stays in the window until
 // it's finished or put back. A node with nothing left is taken off the list.

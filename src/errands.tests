@@ -44,3 +44,22 @@ test "very many nodes have smaller windows, but each has room for an entry" {
   for node in 1..nodes { errands.list(node) }
   expect errands.fill_window(0).size == window
 }
+
+test "resting nodes take turns, and keep their entries for when they wake" {
+  var errands = hundred_errands()
+  for node in 0..80 {
+    errands.list(node)
+    errands.rest(node)
+  }
+
+  errands.list(1)
+  errands.add(2, 7)
+  expect errands.nodes().is_empty() and not errands.is_empty()
+  turns = List.filled_by(40, _ => errands.take_turns())
+  expect turns.all(nodes => nodes.size == 2) and Set.of(turns.flat_map(nodes => nodes)).size == 80
+
+  for node in [0, 2] { errands.wake(node) }
+  expect errands.fill_window(0).size == 64 and errands.fill_window(2) == [7]
+  for node in 0..80 { errands.drop(node) }
+  expect errands.is_empty()
+}

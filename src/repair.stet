@@ -88,6 +88,8 @@ pub fn Repair.on_timeout(edit self) -> List<Request> {
       @candidates = none
       @plans.on_lost(node)
       @lookout.on_lost(node)
+    } else if @contacts.may_rest(node) {
+      @errands.rest(node)
     }
   }
 
@@ -136,6 +138,7 @@ pub fn Repair.requests(edit self) -> List<Request> {
     }
   }
 
+  for node in @errands.take_turns() { requests.push(:node(node, :fence)) }
   if @pending is some(move) {
     requests.push(:store(:replace(@record.next(@record.state, move.layout))))
   }
@@ -162,6 +165,7 @@ pub fn Repair.on_reply(edit self, node: NodeId, reply: storage.Reply) -> List<Re
   if @contacts.on_answer(node) {
     @candidates = none
     @plans.on_return(node)
+    @errands.wake(node)
   }
 
   (:found(entry, _) | :absent(entry) | :copied(entry)) = reply else return @fill_window(node)

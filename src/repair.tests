@@ -101,6 +101,25 @@ test "picking a spare counts once, and only if it has never answered" {
   expect repair.untried_spares == if has_answered { 1 } else { 2 }
 }
 
+test "over 64 lost nodes are each asked once in 40 timeouts, and one that answers is still used" {
+  (node_count, times_asked) = each((66, 40), (67, 1), (3000, 1))
+  var repair = Repair(new_repair(1).record, 1, node_count, lost_after: 2)
+  for node in [0, 2] { _ = repair.on_reply(node, :found(0, "a")) }
+  for _ in 0..100 { _ = repair.on_timeout() }
+
+  requests = List.filled_by(40, _ => repair.on_timeout()).flat_map(sent => sent)
+  for node in [1, 4, node_count - 1] {
+    count = requests.count(request => request == :node(node, :fence))
+    expect times_asked <= count <= times_asked + 1
+  }
+
+  _ = repair.on_reply(50, :fenced(0))
+  expect repair.on_timeout().has(:node(50, :copy(0, "a")))
+  expect repair.on_reply(1, :fenced(0)) == [:node(1, :read(0))]
+  _ = repair.on_reply(1, :found(0, "a"))
+  expect repair.on_timeout().is_empty() and repair.is_finished()
+}
+
 test "a node that a pending move replaces isn't read from, since the move may be saved already" {
   var repair = repair_with_lost_node()
   _ = repair.on_reply(4, :copied(0))
