@@ -39,6 +39,11 @@ pub fn Contacts.on_timeout(edit self, node: NodeId) -> Bool {
   @lost.add(node)
 }
 
+// The node has never answered, and isn't lost yet.
+pub fn Contacts.is_untried(self, node: NodeId) -> Bool {
+  not @answering.has(node) and not @lost.has(node)
+}
+
 // The node needn't be asked at every timeout any more.
 pub fn Contacts.may_rest(self, node: NodeId) -> Bool {
   @lost.size > few_lost and @timeouts.get(node) is some(count) and count > @lost_after + close_watch

@@ -214,7 +214,7 @@ fn Repair.plan_again(edit self, range: Size) {
   }
 
   if newcomers.is_empty() { return }
-  @untried_spares += newcomers.count(node => not @contacts.answering.has(node))
+  @untried_spares += newcomers.count(node => @contacts.is_untried(node))
   for entry in max(segment.first, @start)..layout.end_of(range, @length) {
     for node in stripe_of(group, layout.quorums.copies, entry) {
       if newcomers.has(node) { @errands.add(node, entry) }

@@ -101,6 +101,15 @@ test "picking a spare counts once, and only if it has never answered" {
   expect repair.untried_spares == if has_answered { 1 } else { 2 }
 }
 
+test "a lost node that gets its place back, since the spares have run out, isn't an untried spare" {
+  var repair = new_repair(1)
+  _ = repair.on_reply(0, :absent(0))
+  for _ in 0..3 { _ = repair.on_timeout() }
+  _ = repair.on_reply(4, :fenced(0))
+  for _ in 0..20 { _ = repair.on_timeout() }
+  expect repair.plans.by_range[0].group == [0, 4, 2, 3] and repair.untried_spares == 2
+}
+
 test "over 64 lost nodes are each asked once in 40 timeouts, and one that answers is still used" {
   (node_count, times_asked) = each((66, 40), (67, 1), (3000, 1))
   var repair = Repair(new_repair(1).record, 1, node_count, lost_after: 2)
