@@ -1,5 +1,13 @@
 # Notes
 
+## Open question
+**Should the writer make sure that a spare answers before it saves the swap?** Once it has used every
+node, it swaps in old ones that may be dead. If it stops with too many of those in one stripe of its last
+group, no reader can fence or read that stripe, and the log stays unsealed though a live spare is left.
+`--nodes 20 --group 10 --loss 30 --failures 8 --outage 24h --entries 62500` does that. A reader can't
+know that such a node took nothing, so rule 3 wins over rule 13 there. Only a change to the writer would
+help, and that would change what most runs with a swap print.
+
 ## Rules that must always hold
 1. An entry that the writer acknowledged is in the sealed log, even if it was acknowledged after the
    seal.
@@ -26,7 +34,8 @@
 11. A run with `--repair-from 0` prints what it does without that option.
 12. Every run ends, and the reason that's given for an unsealed log is true.
 13. At a `--patience` of a second or more, dead spares, however many, never stop a seal while a live
-    spare is left. They do cost time, in which `--failures` may take down more of the last group.
+    spare is left. They do cost time, in which `--failures` may take down more of the last group. A
+    node in the record's last group is no longer a spare.
 14. If `--lost-after` is at least a second under `--patience`, dead spares, however many, never keep a
     range from moving to a live one.
 
@@ -47,8 +56,8 @@
   latest of those, until the node answers anything.
 - Packet loss may swap out a healthy node in the same way, at its third timeout.
 - A reader may swap nodes to restore an entry. Only the winning reader's swaps reach the record.
-- A reader tries spares from the lowest-numbered up. But after eight, it skips to those above the last
-  group's highest node, and comes back to the rest once those have run out.
+- The spares that a reader skips to after eight are those above the last group's highest node. It comes
+  back to the rest once those have run out.
 - A range in the placement can have no entries, if the log ends where a swap began.
 - A packet takes 1 to 10 ms. Whatever `--loss` is, 3% of those that aren't lost are slow and take 10
   to 100 ms, and 2% arrive again.

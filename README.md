@@ -76,9 +76,9 @@ another copy, picking a spare that has never answered, or moving a range.
 - It gives each sealed entry to each of its `--copies` nodes that lacks it, reading from a node that
   the record names for that entry. Entries past the end are never copied.
 - A node is lost once it has been asked for `--lost-after` without answering, and until it answers.
-  The repairer keeps asking those that it still needs. `--lost-after` is 2s by default, has to be more
-  than 0s, and has no effect without `--repair`. **If it's over `--patience`, the repair may end before
-  any node is lost,** and then nothing moves.
+  The repairer keeps asking those that it still needs, but only about once a second if over 64 are lost.
+- `--lost-after` is 2s by default, has to be more than 0s, and has no effect without `--repair`. **If
+  it's over `--patience`, the repair may end before any node is lost,** and then nothing moves.
 - In each range, a lost node that's named for any of its entries gives its place to a spare: the
   lowest-numbered node outside that range's group that isn't lost. Places are filled from the left. If
   the spares run out, the other lost nodes stay.
@@ -160,6 +160,10 @@ With `--repair` and one node lost, a million entries take about 8 seconds and 70
 cap on `--entries` times `--copies`, it's about 30 seconds and 2 GB. Repairing just the last thousand
 entries adds next to nothing, unless a long range has to move for them.
 
+Many ranges or failures add little. With `--nodes 20 --group 10 --loss 30`, a million entries make over
+100,000 ranges, and take about 6 seconds, or 20 with `--repair`. Repairing 100,000 entries after 10,000
+failures takes about 2 seconds.
+
 Some mixes are costly though they're within the caps:
 
 - **Many readers with a large group.** `--nodes 10000 --group 10000 --readers 1000` takes about 50
@@ -170,8 +174,10 @@ Some mixes are costly though they're within the caps:
   --loss 30` takes about 10 seconds and 2.4 GB, and a million entries can use up the machine's memory.
 - **A repair of many copies in a large group.** `--nodes 12000 --group 10000 --entries 1000000
   --copies 10 --repair` takes about a minute and 2 GB.
-- **A stuck repair with many lost nodes and a long patience.** With 200 of them, it takes about 7
-  seconds for each hour of `--patience`.
+- **A stuck repair with many lost nodes and a long patience.** With 10,000 of them, it takes about 10
+  seconds for each hour of `--patience`. With 60, which are all asked every 25 ms, it's about 2.
+- **Many dead nodes with a long `--lost-after`.** Each is asked every 25 ms until it's lost, so 10,000
+  take about 7 seconds for each minute of it.
 
 ## How it works
 
@@ -189,6 +195,12 @@ A reader fences every stripe before it searches. With `--acks 1`, any one node c
 entry, so that takes an answer from every node of the last group. One node that's down holds up the
 seal until it's back, and if `--patience` runs out first, the log stays unsealed. To see it, try
 `--acks 1 --failures 1 --outage 1h`.
+
+If a node stays silent while a reader restores an entry, the reader swaps in a spare. It tries the
+lowest-numbered first, but after eight it skips to those that the writer hasn't used. While a live spare
+is left, each dead one that it or the writer tries counts as progress, so dead spares don't use up a
+`--patience` of a second or more. A spare can only take a copy, though. It can't stand in for a dead node
+of the last group when a reader fences or reads, even if that node was dead when the writer swapped it in.
 
 The rules for each role are in src/storage.stet, src/metadata.stet, src/writer.stet,
 src/reader.stet and src/repairer.stet. src/cluster.stet connects them, and src/simulation.stet chooses
@@ -238,6 +250,8 @@ Two rules of the simulator are proved too, in src/simulation.stet:
 - That the log does get sealed when enough nodes answer, and that nothing panics. Random runs check
   this. After every event, an independent audit of the disks and packets also checks each rule
   about them that NOTES.md says must always hold.
+- That dead spares don't stop a seal or a move, and that a run with no live spare ends. Drawn runs have
+  up to 200 dead spares and the least patience that's promised to be enough. Fixed ones have more.
 - That fencing waits for every stripe, and that a silent node is swapped out at its third timeout,
   under any quorums. The rules above don't depend on either, and allow a writer that never swaps.
 - That what's printed is true. Tests read back the placement, the map, the totals, and the story's
@@ -265,7 +279,8 @@ Two rules of the simulator are proved too, in src/simulation.stet:
 - The timing: an entry every 5 ms until the window is full, a retry every 25 ms, when the readers
   start, and when `--patience` ends a run or a repair.
 - That hundreds of swaps in a large group add little time, and that a reader needs no memory for the
-  spares that it doesn't use.
+  spares that it doesn't use. Also that eight times the entries or failures take about eight times as
+  long, with tens of thousands of ranges or lost nodes.
 
 ## What's checked at run time
 

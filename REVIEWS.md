@@ -121,3 +121,9 @@ I tried each of these, and don't count them as bugs.
   This machine took about 1.6 times README.md's figures for a plain million entries and their repair.
 - **Many readers with a long patience are as costly as README.md says.** `--loss 100 --readers 1000
   --patience 1h` took 43 s, so the 24h that's allowed would take about 17 minutes.
+
+## 2027-01-07, after the ticket "Get past dead spares"
+
+All four bugs above are fixed, and so is the reason for a log that has no spare. README.md now warns of a
+`--lost-after` that's over `--patience`, and NOTES.md has the old entry that can't be read as a rule. The
+stuck repair with `--patience 24h` takes 10 s. The other points for the owner stand.
