@@ -77,8 +77,8 @@ help, and that would change what most runs with a swap print.
   asked about at most 64 entries at a time, or fewer while it's asking over 512 nodes.
 - While over 64 nodes are lost, one that has been lost for a second is only asked about once a second
   from then on, until it answers. It doesn't count toward the 512.
-- The repairer finds nodes lost, picks spares and proposes a move at its 25 ms timeouts, one range at a time. So
-  a node is lost up to 50 ms after `--lost-after`, and never sooner.
+- The repairer finds nodes lost, picks spares and proposes a move at its 25 ms timeouts, one range at a
+  time. So a node is lost up to 50 ms after `--lost-after`, and never sooner.
 - A spare isn't asked until it's picked, unless some range has passed over a lost one. Then the repairer
   asks the lowest-numbered nodes, over twice as many at each timeout, until `--group` of them answer.
   So dead spares, however many, hold up a move for about twice `--lost-after` at most.

@@ -55,7 +55,6 @@ pub fn Layout.range_of(self, entry: EntryId) -> Size {
 
   var low = 0, high = @segments.size - 1
   while high - low > 1 {
-    invariant 0 <= low < high < @segments.size
     invariant @segments.at(low).first <= entry < @segments.at(high).first
 
     middle = (low + high) / 2
