@@ -1,13 +1,5 @@
 # Notes
 
-## Open question
-**Should the writer make sure that a spare answers before it saves the swap?** Once it has used every
-node, it swaps in old ones that may be dead. If it stops with too many of those in one stripe of its last
-group, no reader can fence or read that stripe, and the log stays unsealed though a live spare is left.
-`--nodes 20 --group 10 --loss 30 --failures 8 --outage 24h --entries 62500` does that. A reader can't
-know that such a node took nothing, so rule 3 wins over rule 13 there. Only a change to the writer would
-help, and that would change what most runs with a swap print.
-
 ## Rules that must always hold
 1. An entry that the writer acknowledged is in the sealed log, even if it was acknowledged after the
    seal.
@@ -35,7 +27,8 @@ help, and that would change what most runs with a swap print.
 12. Every run ends, and the reason that's given for an unsealed log is true.
 13. At a `--patience` of a second or more, dead spares, however many, never stop a seal while a live
     spare is left. They do cost time, in which `--failures` may take down more of the last group. A
-    node in the record's last group is no longer a spare.
+    node in the record's last group is no longer a spare, even if it was dead when the writer swapped
+    it in. If too many of those share a stripe, rule 3 wins, and the log stays unsealed.
 14. If `--lost-after` is at least a second under `--patience`, dead spares, however many, never keep a
     range from moving to a live one.
 

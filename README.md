@@ -200,7 +200,12 @@ If a node stays silent while a reader restores an entry, the reader swaps in a s
 lowest-numbered first, but after eight it skips to those that the writer hasn't used. While a live spare
 is left, each dead one that it or the writer tries counts as progress, so dead spares don't use up a
 `--patience` of a second or more. A spare can only take a copy, though. It can't stand in for a dead node
-of the last group when a reader fences or reads, even if that node was dead when the writer swapped it in.
+of the last group when a reader fences or reads.
+
+The writer doesn't check that a spare is up before it saves the swap. If that leaves too many dead nodes
+in one stripe of the last group, the log stays unsealed, even though a live spare is left:
+
+    tmp/sealog --seed 1040 --nodes 6 --entries 120 --readers 1 --failures 2 --outage 1h --loss 25 --patience 5s
 
 The rules for each role are in src/storage.stet, src/metadata.stet, src/writer.stet,
 src/reader.stet and src/repairer.stet. src/cluster.stet connects them, and src/simulation.stet chooses
