@@ -4,7 +4,7 @@ import ./cluster { Cluster }
 import ./drawn { random_scenario, random_start }
 import ./printout { Printout }
 
-fn with_tool(scene: fn()) { scenarios.run(main, autostart: false, scene) }
+pub fn with_tool(scene: fn()) { scenarios.run(main, autostart: false, scene) }
 
 const race: [u8] = embed "../test/race.out"
 
