@@ -2,11 +2,6 @@
 // the log depends on its being right.
 import ./layout { NodeId }
 
-// Up to this many lost nodes are all asked at every timeout. If there are more, each still is for
-// its first `close_watch` timeouts, since it may only have been slow.
-const few_lost = 64
-const close_watch = 40
-
 pub type Contacts {
   // A node is lost once it has been asked for this many whole periods between timeouts.
   lost_after: Size,
@@ -44,9 +39,8 @@ pub fn Contacts.is_untried(self, node: NodeId) -> Bool {
   not @answering.has(node) and not @lost.has(node)
 }
 
-// The node needn't be asked at every timeout any more.
-pub fn Contacts.may_rest(self, node: NodeId) -> Bool {
-  @lost.size > few_lost and @timeouts.get(node) is some(count) and count > @lost_after + close_watch
+pub fn Contacts.has_been_lost_for(self, node: NodeId, timeouts: Size) -> Bool {
+  @timeouts.get(node) is some(count) and count > @lost_after + timeouts
 }
 
 test "a node is lost after whole periods of silence, and only until it answers" {

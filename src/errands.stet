@@ -9,9 +9,6 @@ const max_window = 64
 // Very many nodes share this many instead, since a crowded network is slow to simulate.
 const all_windows = 32_768
 
-// Each resting node has its turn once in this many timeouts.
-const rest_timeouts = 40
-
 type Queue { waiting: Deque<EntryId> = Deque(), asked: Set<EntryId> = Set() }
 
 pub type Errands {
@@ -52,9 +49,11 @@ pub fn Errands.wake(edit self, node: NodeId) {
   if @resting.swap_remove(node) is some(queue) { @queues[node] = queue }
 }
 
-// The resting nodes to ask at this timeout.
-pub fn Errands.take_turns(edit self) -> List<NodeId> {
-  List.filled_by(@resting.size.ceil_div(rest_timeouts), _ => {
+// The resting nodes to ask at this timeout, so that each has its turn once in `period` timeouts.
+pub fn Errands.take_turns(edit self, period: Size) -> List<NodeId> {
+  require period > 0
+
+  List.filled_by(@resting.size.ceil_div(period), _ => {
     @next_turn = (@next_turn + 1) % @resting.size
     @resting.key_at(@next_turn)
   })

@@ -55,7 +55,7 @@ test "resting nodes take turns, and keep their entries for when they wake" {
   errands.list(1)
   errands.add(2, 7)
   expect errands.nodes().is_empty() and not errands.is_empty()
-  turns = List.filled_by(40, _ => errands.take_turns())
+  turns = List.filled_by(40, _ => errands.take_turns(period: 40))
   expect turns.all(nodes => nodes.size == 2) and Set.of(turns.flat_map(nodes => nodes)).size == 80
 
   for node in [0, 2] { errands.wake(node) }

@@ -3,13 +3,11 @@
 //
 // It skips the entries before `start`, with one exception. A range moves whole, so a spare has to
 // be given every entry that its place is for, or the log could get a hole.
-import ./contacts { Contacts }
-import ./errands { Errands }
 import ./inventory { Inventory }
 import ./layout { EntryId, Layout, NodeId, stripe_of }
-import ./lookout { Lookout }
 import ./messages { Request }
 import ./metadata { Record }
+import ./outreach { Outreach }
 import ./plan { Candidates, Plan }
 import ./plans { Move, Plans }
 import ./storage
@@ -28,16 +26,11 @@ pub type Repair {
   pub readonly untried_spares: Size = 0,
   start: EntryId,
   node_count: Size,
-  contacts: Contacts,
 
   // These are worked out again when they're needed, if a node has been lost or has come back.
   candidates: Candidates? = none,
   plans: Plans,
-  lookout: Lookout = Lookout(),
-
-  // If there's something to ask a node about an entry, that entry is among the node's errands. A
-  // node that isn't answering is listed there for as long as a plan or the lookout needs it.
-  errands: Errands,
+  outreach: Outreach,
 }
   claim if @pending is some(move) { @inventory.allows_move(@record.layout, move.layout, @length) }
 
@@ -51,17 +44,17 @@ pub fn Repair.new(
   claim result.record == old record and result.length == length and result.pending is none
   claim result.inventory.receipts.is_empty() and result.inventory.payloads.is_empty()
 
-  var errands = Errands()
+  var outreach = Outreach(lost_after)
   for entry in start..length {
-    for node in record.layout.stripe(entry) { errands.add(node, entry) }
+    for node in record.layout.stripe(entry) { outreach.errands.add(node, entry) }
   }
 
   plans = Plans(record.layout, length, node_count, start)
-  Repair { record, length, start, node_count, contacts: Contacts(lost_after), plans, errands }
+  Repair { record, length, start, node_count, plans, outreach }
 }
 
 pub fn Repair.is_finished(self) -> Bool {
-  @errands.is_empty() and @plans.outdated.is_empty() and @pending is none
+  @outreach.errands.is_empty() and @plans.outdated.is_empty() and @pending is none
 }
 
 // It copies only what it has read, and proposes only its pending move.
@@ -83,19 +76,14 @@ pub fn Repair.on_timeout(edit self) -> List<Request> {
   claim identical(@inventory, old @inventory) and @record == old @record and @length == old @length
   claim every request in result { @may_send(request) }
 
-  for node in @errands.nodes() {
-    if @contacts.on_timeout(node) {
-      @candidates = none
-      @plans.on_lost(node)
-      @lookout.on_lost(node)
-    } else if @contacts.may_rest(node) {
-      @errands.rest(node)
-    }
+  for node in @outreach.on_timeout() {
+    @candidates = none
+    @plans.on_lost(node)
   }
 
   for range in @plans.outdated.keys() { @plan_again(range) }
   if @pending is none {
-    @pending = @plans.next_move(@record.layout, @length, @inventory, @contacts.lost)
+    @pending = @plans.next_move(@record.layout, @length, @inventory, @outreach.contacts.lost)
     if @pending?.range is some(range) { @plan_again(range) }
   }
 
@@ -105,40 +93,32 @@ pub fn Repair.on_timeout(edit self) -> List<Request> {
 
 // Spares are only asked ahead of need while a plan has passed over one that's lost.
 fn Repair.look_for_spares(edit self) {
-  claim identical(self, Repair { ..old self, lookout: @lookout, errands: @errands })
+  claim identical(self, Repair { ..old self, outreach: @outreach })
 
-  if not @plans.has_lost_spare() {
-    for node in replace(edit @lookout, Lookout()).silent { @drop_if_unneeded(node) }
-    return
+  if @plans.has_lost_spare() {
+    @outreach.widen_lookout(@record.layout.quorums.group_size, @node_count)
+  } else {
+    @outreach.end_lookout(node => @plans.needs(node))
   }
-
-  group_size = @record.layout.quorums.group_size
-  for node in @lookout.widen(group_size, @node_count, @contacts.answering) { @errands.list(node) }
-}
-
-fn Repair.drop_if_unneeded(edit self, node: NodeId) {
-  claim identical(self, Repair { ..old self, errands: @errands })
-
-  if not @plans.needs(node) and not @lookout.silent.has(node) { @errands.drop(node) }
 }
 
 // Asks whatever is unanswered. A node that isn't answering may be dead for good, so it's only sent
 // a fence.
 pub fn Repair.requests(edit self) -> List<Request> {
-  claim identical(self, Repair { ..old self, errands: @errands })
+  claim identical(self, Repair { ..old self, outreach: @outreach })
   claim every request in result { @may_send(request) }
 
-  @errands.put_all_back()
+  @outreach.errands.put_all_back()
   var requests = List<Request>()
-  for node in @errands.nodes() {
-    if @contacts.answering.has(node) {
+  for node in @outreach.errands.nodes() {
+    if @outreach.contacts.answering.has(node) {
       requests.append(@fill_window(node))
     } else {
       requests.push(:node(node, :fence))
     }
   }
 
-  for node in @errands.take_turns() { requests.push(:node(node, :fence)) }
+  for node in @outreach.take_turns() { requests.push(:node(node, :fence)) }
   if @pending is some(move) {
     requests.push(:store(:replace(@record.next(@record.state, move.layout))))
   }
@@ -161,17 +141,15 @@ pub fn Repair.on_reply(edit self, node: NodeId, reply: storage.Reply) -> List<Re
 
   is_first_read = reply is :found(entry, _) and not @inventory.payloads.has(entry)
   @inventory.on_reply(node, reply)
-  @lookout.on_answer(node)
-  if @contacts.on_answer(node) {
+  if @outreach.on_answer(node) {
     @candidates = none
     @plans.on_return(node)
-    @errands.wake(node)
   }
 
   (:found(entry, _) | :absent(entry) | :copied(entry)) = reply else return @fill_window(node)
 
   if reply is not :absent(_) { @plans.on_copy(entry) }
-  @errands.put_back(node, entry)
+  @outreach.errands.put_back(node, entry)
   var requests = @fill_window(node)
   if is_first_read { requests.append(@hand_out(entry)) }
   requests
@@ -188,21 +166,21 @@ fn Repair.plan_again(edit self, range: Size) {
     ..old self,
     candidates: @candidates,
     plans: @plans,
-    errands: @errands,
+    outreach: @outreach,
     untried_spares: @untried_spares,
   })
 
   layout = copy @layout()
-  lost = @contacts.lost
+  lost = @outreach.contacts.lost
   candidates = @candidates.take() else Candidates(@node_count, layout.quorums.group_size, lost)
   old_plan = @plans.update(range, Plan(layout, range, @length, candidates, lost, @start))
   @candidates = candidates
-  for node in old_plan.needed { @drop_if_unneeded(node) }
+  for node in old_plan.needed {
+    if not @plans.needs(node) { @outreach.release(node) }
+  }
 
   plan = @plans.by_range[range]
-  for node in plan.needed {
-    if not @contacts.answering.has(node) { @errands.list(node) }
-  }
+  for node in plan.needed { @outreach.keep(node) }
 
   // A node that's new to its place has to be given that place's entries.
   group = plan.group else return
@@ -214,10 +192,10 @@ fn Repair.plan_again(edit self, range: Size) {
   }
 
   if newcomers.is_empty() { return }
-  @untried_spares += newcomers.count(node => @contacts.is_untried(node))
+  @untried_spares += newcomers.count(node => @outreach.contacts.is_untried(node))
   for entry in max(segment.first, @start)..layout.end_of(range, @length) {
     for node in stripe_of(group, layout.quorums.copies, entry) {
-      if newcomers.has(node) { @errands.add(node, entry) }
+      if newcomers.has(node) { @outreach.errands.add(node, entry) }
     }
   }
 
@@ -227,7 +205,7 @@ fn Repair.plan_again(edit self, range: Size) {
     spares = @spares_for(entry, named).filter(node => newcomers.has(node))
     if spares.is_empty() { continue }
     for node in if @inventory.payloads.has(entry) { spares } else { named } {
-      @errands.add(node, entry)
+      @outreach.errands.add(node, entry)
     }
   }
 }
@@ -246,7 +224,7 @@ fn Repair.spares_for(self, entry: EntryId, named: [NodeId]) -> List<NodeId> {
 
 // Gives an entry that has just been read to the nodes that were waiting for it.
 fn Repair.hand_out(edit self, entry: EntryId) -> List<Request> {
-  claim identical(self, Repair { ..old self, errands: @errands })
+  claim identical(self, Repair { ..old self, outreach: @outreach })
   claim every request in result { request is :node(_, _) and @may_send(request) }
 
   named = @layout().stripe(entry)
@@ -254,23 +232,23 @@ fn Repair.hand_out(edit self, entry: EntryId) -> List<Request> {
     + @spares_for(entry, named)
   var requests = List<Request>()
   for node in waiting {
-    @errands.add(node, entry)
-    if @contacts.answering.has(node) { requests.append(@fill_window(node)) }
+    @outreach.errands.add(node, entry)
+    if @outreach.contacts.answering.has(node) { requests.append(@fill_window(node)) }
   }
 
   requests
 }
 
 fn Repair.fill_window(edit self, node: NodeId) -> List<Request> {
-  claim identical(self, Repair { ..old self, errands: @errands })
+  claim identical(self, Repair { ..old self, outreach: @outreach })
   claim every request in result { request is :node(_, _) and @may_send(request) }
 
   var requests = List<Request>()
-  while @errands.next(node) is some(entry) {
+  while @outreach.errands.next(node) is some(entry) {
     if @request_for(node, entry) is some(request) {
       requests.push(:node(node, request))
     } else {
-      @errands.finish(node, entry)
+      @outreach.errands.finish(node, entry)
     }
   }
 

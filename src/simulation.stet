@@ -8,10 +8,10 @@ import ./narration
 import ./network { Client, PacketId }
 import ./scenario { Scenario }
 import ./survey { Survey }
+import ./timeouts { timeout_interval, timeouts_in }
 
 const entry_interval = 5ms
 const max_unacknowledged = 8
-const timeout = 25ms
 
 // The readers take a writer for dead if it acknowledges nothing for this long.
 const suspicion = 1s
@@ -72,11 +72,11 @@ pub type Simulation {
 pub fn Simulation.new(scenario: Scenario) -> Simulation {
   var agenda = Agenda<Event>(), rng = random.new(scenario.seed)
   agenda.add(0s, :next_entry)
-  agenda.add(timeout, :timeout(:writer))
+  agenda.add(timeout_interval, :timeout(:writer))
   run_time = entry_interval * scenario.entries + recovery_time
   for _ in 0..scenario.failures { agenda.add(between(edit rng, 0s, run_time), :node_fails) }
 
-  lost_after = scenario.lost_after.micros().ceil_div(timeout.micros())
+  lost_after = timeouts_in(scenario.lost_after)
   cluster =
     Cluster(scenario.quorums(), scenario.nodes, scenario.readers, lost_after, scenario.repair_from)
   Simulation { cluster, scenario, rng, agenda }
@@ -232,7 +232,7 @@ fn Simulation.time_out(edit self, client: Client) {
   old_progress = @progress(client)
   old_spare = @latest_swap(client)?.spare
   @cluster.time_out(client)
-  @agenda.add(timeout, :timeout(client))
+  @agenda.add(timeout_interval, :timeout(client))
   if @progress(client) > old_progress { @last_progress = @agenda.now }
 
   // This can't keep a run going for ever, since the client comes to each live spare in its turn.
