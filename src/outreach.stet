@@ -4,6 +4,7 @@ import ./contacts { Contacts }
 import ./errands { Errands }
 import ./layout { NodeId }
 import ./lookout { Lookout }
+import ./plans { Revision }
 import ./timeouts { timeouts_in }
 
 // Up to `few_lost` lost nodes are all asked at every timeout. If there are more, one that has been
@@ -18,6 +19,10 @@ pub type Outreach {
   // If there's something to ask a node about an entry, the repair puts that entry among the node's
   // errands. A node that isn't answering is listed for as long as a plan or the lookout needs it.
   pub errands: Errands = Errands(),
+
+  // How often a plan has picked a spare that has never answered. That's progress, since the spare
+  // will now answer or be lost, and can't count again once it has.
+  pub readonly untried_spares: Size = 0,
 }
 
 pub fn Outreach.new(lost_after: Size) -> Outreach { Outreach { contacts: Contacts(lost_after) } }
@@ -52,14 +57,18 @@ fn Outreach.may_rest(self, node: NodeId) -> Bool {
 // The resting nodes to ask at this timeout.
 pub fn Outreach.take_turns(edit self) -> List<NodeId> { @errands.take_turns(rest_period) }
 
-// A plan needs the node, so it's asked until it answers.
-pub fn Outreach.keep(edit self, node: NodeId) {
-  if not @contacts.answering.has(node) { @errands.list(node) }
-}
+// A node that a plan needs is asked until it answers. One that no plan needs any more is only asked
+// if the lookout is waiting for it.
+pub fn Outreach.follow(edit self, revision: Revision) {
+  for node in revision.released {
+    if not @lookout.silent.has(node) { @errands.drop(node) }
+  }
 
-// No plan needs the node, so it's only asked if the lookout is waiting for it.
-pub fn Outreach.release(edit self, node: NodeId) {
-  if not @lookout.silent.has(node) { @errands.drop(node) }
+  for node in revision.needed {
+    if not @contacts.answering.has(node) { @errands.list(node) }
+  }
+
+  @untried_spares += revision.newcomers.count(node => @contacts.is_untried(node))
 }
 
 pub fn Outreach.widen_lookout(edit self, group_size: Size, node_count: Size) {

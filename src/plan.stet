@@ -98,6 +98,17 @@ fn earlier_sources(layout: Layout, range: Size, group: [NodeId], start: EntryId)
   sources.keys()
 }
 
+// The nodes that this plan moves to places that they don't have in `old_group`.
+pub fn Plan.newcomers(self, old_group: [NodeId]) -> Set<NodeId> {
+  var newcomers = Set<NodeId>()
+  group = @group else return newcomers
+  for place, node in group {
+    if node != old_group[place] { newcomers.add(node) }
+  }
+
+  newcomers
+}
+
 // The layout with the range moved, once each of its entries is in place.
 pub fn Plan.try_move(
   edit self,

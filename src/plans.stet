@@ -17,12 +17,19 @@ pub type Plans {
   // A range that's to move is either in `to_try`, or held up by one of its entries.
   to_try: SortedSet<Size> = SortedSet(),
   held_up_by: Map<EntryId, Size> = Map(),
+
+  // All plans pick their spares from these. Many nodes can be lost or come back at once, so the
+  // candidates are only worked out again when a plan is next revised.
+  candidates: Candidates,
+  are_candidates_outdated: Bool = false,
+  node_count: Size,
+  start: EntryId,
 }
 
 // At first no node is lost, so no range is to move.
 pub fn Plans.new(layout: Layout, length: Size, node_count: Size, start: EntryId = 0) -> Plans {
-  var plans = Plans { by_range: [] }
   candidates = Candidates(node_count, layout.quorums.group_size, Set())
+  var plans = Plans { by_range: [], candidates, node_count, start }
   for range in 0..layout.segments.size {
     plan = Plan(layout, range, length, candidates, Set(), start)
     for node in plan.needed { plans.needed_by.get_or_insert(node, Set()).add(range) }
@@ -38,16 +45,19 @@ pub fn Plans.needs(self, node: NodeId) -> Bool {
 
 pub fn Plans.has_lost_spare(self) -> Bool { not @passed_below.is_empty() }
 
-pub fn Plans.on_lost(edit self, node: NodeId) {
-  if @needed_by.get(node) is some(ranges) { @outdated.add_all(ranges) }
-}
+pub fn Plans.on_lost(edit self, node: NodeId) { @outdate_all_that_depend_on(node) }
 
 // A lost node has answered.
 pub fn Plans.on_return(edit self, node: NodeId) {
-  if @needed_by.get(node) is some(ranges) { @outdated.add_all(ranges) }
+  @outdate_all_that_depend_on(node)
   for range, end in @passed_below {
     if node < end { @outdated.add(range) }
   }
+}
+
+fn Plans.outdate_all_that_depend_on(edit self, node: NodeId) {
+  @are_candidates_outdated = true
+  if @needed_by.get(node) is some(ranges) { @outdated.add_all(ranges) }
 }
 
 // A node has said that it holds an entry.
@@ -55,8 +65,37 @@ pub fn Plans.on_copy(edit self, entry: EntryId) {
   if @held_up_by.swap_remove(entry) is some(range) { _ = @to_try.add(range) }
 }
 
+// What a range's new plan means for the nodes.
+pub data Revision {
+  needed: List<NodeId>,    // The new plan needs these.
+  released: List<NodeId>,  // The old plan needed these, and now no plan does.
+  newcomers: Set<NodeId>,  // These are to take places that the old plan didn't give them.
+}
+
+// Plans a range again, for the nodes that are lost now.
+pub fn Plans.revise(
+  edit self,
+  layout: Layout,
+  range: Size,
+  length: Size,
+  lost: Set<NodeId>,
+) -> Revision {
+  if @are_candidates_outdated {
+    @candidates = Candidates(@node_count, layout.quorums.group_size, lost)
+    @are_candidates_outdated = false
+  }
+
+  old_plan = @update(range, Plan(layout, range, length, @candidates, lost, @start))
+  plan = @by_range[range]
+  Revision {
+    needed: plan.needed,
+    released: old_plan.needed.filter(node => not @needs(node)),
+    newcomers: plan.newcomers(old_plan.group else layout.segments.at(range).group),
+  }
+}
+
 // Returns the range's old plan.
-pub fn Plans.update(edit self, range: Size, take plan: Plan) -> Plan {
+fn Plans.update(edit self, range: Size, take plan: Plan) -> Plan {
   for node in @by_range[range].needed { _ = @needed_by[node].swap_remove(range) }
   for node in plan.needed { @needed_by.get_or_insert(node, Set()).add(range) }
   if plan.passed_below is some(end) {
@@ -72,7 +111,7 @@ pub fn Plans.update(edit self, range: Size, take plan: Plan) -> Plan {
 
 pub data Move { range: Size, layout: Layout }
 
-// Moves the first range that's ready to, if any is. The caller then has to update its plan.
+// Moves the first range that's ready to, if any is. The caller then has to revise its plan.
 pub fn Plans.next_move(
   edit self,
   layout: Layout,

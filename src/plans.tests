@@ -36,6 +36,22 @@ test "a plan that passed over a lost spare is outdated when that answers" {
   expect plans.outdated.has(0)
 }
 
+test "a revision picks from the nodes that aren't lost by then, and says what that changes" {
+  var plans = Plans(two_ranges(), 10, 4)
+  plans.on_lost(0)
+  expect plans.revise(two_ranges(), 0, 10, Set.of([0]))
+    == Revision { needed: [0, 1, 2], released: [], newcomers: Set.of([2]) }
+
+  // The second range still needs node 2.
+  plans.on_lost(2)
+  expect plans.revise(two_ranges(), 0, 10, Set.of([0, 2]))
+    == Revision { needed: [0, 1, 3], released: [], newcomers: Set.of([3]) }
+
+  plans.on_return(0)
+  expect plans.revise(two_ranges(), 0, 10, Set.of([2]))
+    == Revision { needed: [0, 1], released: [3], newcomers: Set() }
+}
+
 test "a range that isn't ready holds up no later one" {
   lost = Set<NodeId>.of([0, 2])
   var plans = Plans(two_ranges(), 10, 4), inventory = Inventory()

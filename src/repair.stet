@@ -8,7 +8,6 @@ import ./layout { EntryId, Layout, NodeId, stripe_of }
 import ./messages { Request }
 import ./metadata { Record }
 import ./outreach { Outreach }
-import ./plan { Candidates, Plan }
 import ./plans { Move, Plans }
 import ./storage
 
@@ -21,16 +20,10 @@ pub type Repair {
   // A move that the store hasn't confirmed. It may have been saved, so it's never taken back.
   pub readonly pending: Move? = none,
 
-  // How often a plan has picked a spare that has never answered. That's progress, since the spare
-  // will now answer or be lost, and can't count again once it has.
-  pub readonly untried_spares: Size = 0,
   start: EntryId,
   node_count: Size,
-
-  // These are worked out again when they're needed, if a node has been lost or has come back.
-  candidates: Candidates? = none,
   plans: Plans,
-  outreach: Outreach,
+  pub readonly outreach: Outreach,
 }
   claim if @pending is some(move) { @inventory.allows_move(@record.layout, move.layout, @length) }
 
@@ -76,11 +69,7 @@ pub fn Repair.on_timeout(edit self) -> List<Request> {
   claim identical(@inventory, old @inventory) and @record == old @record and @length == old @length
   claim every request in result { @may_send(request) }
 
-  for node in @outreach.on_timeout() {
-    @candidates = none
-    @plans.on_lost(node)
-  }
-
+  for node in @outreach.on_timeout() { @plans.on_lost(node) }
   for range in @plans.outdated.keys() { @plan_again(range) }
   if @pending is none {
     @pending = @plans.next_move(@record.layout, @length, @inventory, @outreach.contacts.lost)
@@ -141,10 +130,7 @@ pub fn Repair.on_reply(edit self, node: NodeId, reply: storage.Reply) -> List<Re
 
   is_first_read = reply is :found(entry, _) and not @inventory.payloads.has(entry)
   @inventory.on_reply(node, reply)
-  if @outreach.on_answer(node) {
-    @candidates = none
-    @plans.on_return(node)
-  }
+  if @outreach.on_answer(node) { @plans.on_return(node) }
 
   (:found(entry, _) | :absent(entry) | :copied(entry)) = reply else return @fill_window(node)
 
@@ -162,52 +148,36 @@ fn Repair.layout(self) -> read Layout {
 }
 
 fn Repair.plan_again(edit self, range: Size) {
-  claim identical(self, Repair {
-    ..old self,
-    candidates: @candidates,
-    plans: @plans,
-    outreach: @outreach,
-    untried_spares: @untried_spares,
-  })
+  claim identical(self, Repair { ..old self, plans: @plans, outreach: @outreach })
 
-  layout = copy @layout()
-  lost = @outreach.contacts.lost
-  candidates = @candidates.take() else Candidates(@node_count, layout.quorums.group_size, lost)
-  old_plan = @plans.update(range, Plan(layout, range, @length, candidates, lost, @start))
-  @candidates = candidates
-  for node in old_plan.needed {
-    if not @plans.needs(node) { @outreach.release(node) }
+  revision = @plans.revise(@layout(), range, @length, @outreach.contacts.lost)
+  @outreach.follow(revision)
+  if not revision.newcomers.is_empty() { @queue_entries(range, revision.newcomers) }
+}
+
+// A node that's new to its place has to be given that place's entries. Those that the repair is for
+// go first, and then it wraps round to the ones that were skipped.
+fn Repair.queue_entries(edit self, range: Size, newcomers: Set<NodeId>) {
+  claim identical(self, Repair { ..old self, outreach: @outreach })
+
+  (first, end) = (@layout().segments.at(range).first, @layout().end_of(range, @length))
+  skipped = max(@start - first, 0)
+  for turn in 0..end - first {
+    entry = first + (skipped + turn) % (end - first)
+    for node in @whom_to_ask(entry, newcomers) { @outreach.errands.add(node, entry) }
+  }
+}
+
+// The newcomers that need an entry, or else the nodes that it first has to be read from.
+fn Repair.whom_to_ask(self, entry: EntryId, newcomers: Set<NodeId>) -> List<NodeId> {
+  if entry >= @start {
+    return @planned_stripe(entry).filter(node => newcomers.has(node))
   }
 
-  plan = @plans.by_range[range]
-  for node in plan.needed { @outreach.keep(node) }
-
-  // A node that's new to its place has to be given that place's entries.
-  group = plan.group else return
-  segment = layout.segments.at(range)
-  old_group = old_plan.group else segment.group
-  var newcomers = Set<NodeId>()
-  for place, node in group {
-    if node != old_group[place] { newcomers.add(node) }
-  }
-
-  if newcomers.is_empty() { return }
-  @untried_spares += newcomers.count(node => @outreach.contacts.is_untried(node))
-  for entry in max(segment.first, @start)..layout.end_of(range, @length) {
-    for node in stripe_of(group, layout.quorums.copies, entry) {
-      if newcomers.has(node) { @outreach.errands.add(node, entry) }
-    }
-  }
-
-  // The earlier entries were skipped, so the ones that a spare needs may have to be read first.
-  for entry in segment.first..@start {
-    named = layout.stripe(entry)
-    spares = @spares_for(entry, named).filter(node => newcomers.has(node))
-    if spares.is_empty() { continue }
-    for node in if @inventory.payloads.has(entry) { spares } else { named } {
-      @outreach.errands.add(node, entry)
-    }
-  }
+  // An earlier entry was skipped, so it may not have been read.
+  named = @layout().stripe(entry)
+  spares = @spares_for(entry, named).filter(node => newcomers.has(node))
+  if spares.is_empty() or @inventory.payloads.has(entry) { spares } else { named }
 }
 
 // The nodes that an entry's plan would put it on, if its range is to move.

@@ -96,9 +96,9 @@ test "picking a spare counts once, and only if it has never answered" {
   has_answered = each(false, true)
   if has_answered { _ = repair.on_reply(5, :fenced(0)) }
   for _ in 0..2 { _ = repair.on_timeout() }
-  expect repair.untried_spares == 1
+  expect repair.outreach.untried_spares == 1
   for _ in 0..20 { _ = repair.on_timeout() }
-  expect repair.untried_spares == if has_answered { 1 } else { 2 }
+  expect repair.outreach.untried_spares == if has_answered { 1 } else { 2 }
 }
 
 test "a lost node that gets its place back, since the spares have run out, isn't an untried spare" {
@@ -107,7 +107,7 @@ test "a lost node that gets its place back, since the spares have run out, isn't
   for _ in 0..3 { _ = repair.on_timeout() }
   _ = repair.on_reply(4, :fenced(0))
   for _ in 0..20 { _ = repair.on_timeout() }
-  expect repair.plans.by_range[0].group == [0, 4, 2, 3] and repair.untried_spares == 2
+  expect repair.plans.by_range[0].group == [0, 4, 2, 3] and repair.outreach.untried_spares == 2
 }
 
 test "over 64 lost nodes are each asked once in 40 timeouts, and one that answers is still used" {

@@ -20,7 +20,11 @@ pub fn Repairer.is_finished(self) -> Bool { @repair is some(repair) and repair.i
 
 // A number that grows with each copy that it learns of, and each new spare that it tries.
 pub fn Repairer.progress(self) -> Int {
-  if @repair is some(repair) { repair.inventory.receipts.size + repair.untried_spares } else { 0 }
+  if @repair is some(repair) {
+    repair.inventory.receipts.size + repair.outreach.untried_spares
+  } else {
+    0
+  }
 }
 
 // Returns the requests to send. The first timeout starts the repair, and later ones repeat whatever

@@ -285,7 +285,7 @@ fn history(scenario: Scenario) -> List<Step> {
       group: after.store.record.layout.current().group,
       stages: after.readers.map(reader => stage(reader)),
       has_detour: has_detour(before, after, simulation.down),
-      untried_spares: after.repairer.repair?.untried_spares else 0,
+      untried_spares: after.repairer.repair?.outreach.untried_spares else 0,
     }
 
     // An arrival that the trace doesn't show is waiting for a stalled writer.
