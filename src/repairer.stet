@@ -18,15 +18,6 @@ pub fn Repairer.new(node_count: Size, lost_after: Size, start: Int) -> Repairer 
 
 pub fn Repairer.is_finished(self) -> Bool { @repair is some(repair) and repair.is_finished() }
 
-// A number that grows with each copy that it learns of, and each new spare that it tries.
-pub fn Repairer.progress(self) -> Int {
-  if @repair is some(repair) {
-    repair.inventory.receipts.size + repair.outreach.untried_spares
-  } else {
-    0
-  }
-}
-
 // Returns the requests to send. The first timeout starts the repair, and later ones repeat whatever
 // is unanswered.
 pub fn Repairer.on_timeout(edit self) -> List<Request> {

@@ -3,9 +3,10 @@
 import random
 import ./agenda { Agenda }
 import ./cluster { Cluster }
-import ./layout { Layout, NodeId }
+import ./layout { NodeId }
 import ./narration
 import ./network { Client, PacketId }
+import ./patience { Patience, Standing, position_of }
 import ./scenario { Scenario }
 import ./survey { Survey }
 import ./timeouts { timeout_interval, timeouts_in }
@@ -41,6 +42,7 @@ pub type Simulation {
   scenario: Scenario,
   rng: random.Rng,
   agenda: Agenda<Event>,
+  patience: Patience,
   pub readonly crashed: Set<Client> = Set(),
   down: Set<NodeId> = Set(),
   has_writer_stopped: Bool = false,
@@ -48,11 +50,7 @@ pub type Simulation {
   // While the writer is stalled, this has its events, which wait for it to wake.
   held: List<Event>? = none,
   have_readers_started: Bool = false,
-  last_progress: Duration = 0s,
-
-  // When a client last swapped in a dead spare on its way to a live one. That's progress too, but
-  // it doesn't keep the readers from starting.
-  last_detour: Duration = 0s,
+  last_acknowledgment: Duration = 0s,
   story: List<Text> = [],
 
   // The log as it was when the repair started, if one has.
@@ -79,7 +77,7 @@ pub fn Simulation.new(scenario: Scenario) -> Simulation {
   lost_after = timeouts_in(scenario.lost_after)
   cluster =
     Cluster(scenario.quorums(), scenario.nodes, scenario.readers, lost_after, scenario.repair_from)
-  Simulation { cluster, scenario, rng, agenda }
+  Simulation { cluster, scenario, rng, agenda, patience: Patience(scenario.patience) }
 }
 
 // Runs one event. Returns false once everyone has finished or the patience has run out, unless that
@@ -88,7 +86,7 @@ pub fn Simulation.step(edit self) -> Bool {
   if @is_over() { return @start_repair(@agenda.now) }
   due = @agenda.next_due()
     else panic("a client that's running has a timer, and a packet an arrival")
-  deadline = max(@last_progress, @last_detour) + @scenario.patience
+  deadline = @patience.deadline()
   if due > deadline { return @start_repair(deadline) }
 
   event = @agenda.next() else panic("an event is due")
@@ -139,7 +137,7 @@ fn Simulation.start_repair(edit self, start: Duration) -> Bool {
   for id in @cluster.network.packets.keys() { @cluster.discard(id) }
   @agenda.retain(event => event is :node_returns(_))
   @agenda.add(start - @agenda.now, :timeout(:repairer))
-  @last_progress = start
+  @patience.renew(start)
   true
 }
 
@@ -158,7 +156,7 @@ fn Simulation.feed_writer(edit self) {
     @stop_writer()
   }
 
-  if @has_writer_stopped or @agenda.now - @last_progress >= suspicion { @start_readers() }
+  if @has_writer_stopped or @agenda.now - @last_acknowledgment >= suspicion { @start_readers() }
 }
 
 fn Simulation.stop_writer(edit self) {
@@ -229,39 +227,10 @@ fn Simulation.start_readers(edit self) {
 fn Simulation.time_out(edit self, client: Client) {
   if not @is_running(client) { return }
 
-  old_progress = @progress(client)
-  old_spare = @latest_swap(client)?.spare
+  standing = Standing(@cluster, client)
   @cluster.time_out(client)
   @agenda.add(timeout_interval, :timeout(client))
-  if @progress(client) > old_progress { @last_progress = @agenda.now }
-
-  // This can't keep a run going for ever, since the client comes to each live spare in its turn.
-  if @latest_swap(client) is some(swap) and old_spare != swap.spare and @is_detour(swap) {
-    @last_detour = @agenda.now
-  }
-}
-
-// A spare, and the layout that a client swapped it into.
-data MadeSwap { spare: NodeId, layout: Layout }
-
-fn Simulation.latest_swap(self, client: Client) -> MadeSwap? {
-  match client {
-    :writer => {
-      writer = @cluster.writer
-      MadeSwap { spare: try writer.spares.latest, layout: writer.replication.layout }
-    }
-    :reader(id) if @cluster.readers[id].phase is :searching(search) => {
-      MadeSwap { spare: try search.spares.latest, layout: search.replication.layout }
-    }
-    :reader(_) | :repairer => none
-  }
-}
-
-// The spare is down, but another is up.
-fn Simulation.is_detour(self, swap: MadeSwap) -> Bool {
-  @down.has(swap.spare)
-    and swap.layout.current().group.count(node => not @down.has(node))
-      < @scenario.nodes - @down.size
+  if standing.has_progressed(@cluster, @down) { @patience.renew(@agenda.now) }
 }
 
 fn Simulation.transmit(edit self, id: PacketId) {
@@ -289,13 +258,21 @@ fn Simulation.arrive(edit self, id: PacketId) {
 
 // Delivers a packet, and notes what it changed.
 fn Simulation.deliver(edit self, id: PacketId) {
-  client = @cluster.network.packets[id].client()
-  old_progress = @progress(client)
+  // A request to a node changes only that node, so there's nothing to note until the reply.
+  packet = @cluster.network.packets[id]
+  if packet is :request(_, :node(_, _)) { return @cluster.deliver(id) }
+
+  client = packet.client()
+  old_position = position_of(@cluster, client)
   old_version = @cluster.store.record.version
   old_status = narration.status(@cluster, client)
   @cluster.deliver(id)
 
-  if @progress(client) > old_progress { @last_progress = @agenda.now }
+  if position_of(@cluster, client) != old_position {
+    @patience.renew(@agenda.now)
+    if client == :writer { @last_acknowledgment = @agenda.now }
+  }
+
   if @cluster.store.record.version != old_version { @tell_of_save(client) }
 
   if narration.status(@cluster, client) is some(status) and status != old_status {
@@ -318,19 +295,6 @@ fn Simulation.is_lost(edit self, id: PacketId) -> Bool {
     :request(_, :node(node, _)) if @down.has(node) => true
     :request(client, _) => @crashed.has(client) and @chance(unsent_percent)
     :reply(client, _) => @crashed.has(client)
-  }
-}
-
-// A number that grows as a client gets through its work.
-fn Simulation.progress(self, client: Client) -> Int {
-  match client {
-    :writer => @cluster.writer.acknowledged()
-    :reader(id) => match @cluster.readers[id].phase {
-      :opening => 0
-      :fencing(_) => 1
-      :searching(search) => 2 + search.entry() + Int(search.step == :finished)
-    }
-    :repairer => @cluster.repairer.progress() + @cluster.store.record.version
   }
 }
 

@@ -218,7 +218,7 @@ test "dead spares, however many, don't keep a range from moving to the lowest li
   expect after.segment.group == old_group.map(node => if node == failed { spare } else { node })
 
   // It waits for the failed node, for its first spare, and then for all the others at once.
-  expect simulation.last_progress - start < lost_after * 3 + 2s
+  expect simulation.patience.last_progress - start < lost_after * 3 + 2s
 }
 
 test "a repair whose spares are all dead ends, in a time that doesn't depend on how many" (
@@ -673,7 +673,7 @@ test "a node that comes back just after --patience ended the run is back for the
     [node] = simulation.down.keys() else continue
 
     // With this outage, the node's return is the first event that's too late for the run.
-    back = max(simulation.last_progress, simulation.last_detour) + scenario.patience + 1us
+    back = simulation.patience.last_progress + scenario.patience + 1us
     outage = back - (time_of(history(scenario), "node {node} goes down") else panic("it's down"))
     steps = history(Scenario { ..scenario, outage, repair: true })
     expect time_of(steps, "node {node} comes back") == back

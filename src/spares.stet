@@ -23,15 +23,14 @@ fn Unused.take_outside(edit self, group: Set<NodeId>) -> NodeId? {
 }
 
 pub type Spares {
-  // The spare that was last swapped in.
-  pub readonly latest: NodeId? = none,
+  // How many spares have been swapped in.
+  pub readonly taken: Size = 0,
   first_group: Set<NodeId>,
 
   // The unused nodes below the first group's highest, and those above it. They aren't listed, since
   // every reader has its own Spares, and there may be very many nodes.
   lower: Unused,
   higher: Unused,
-  taken: Size = 0,
 
   // A node that's swapped out is only tried again after all the others.
   swapped_out: Deque<NodeId> = Deque(),
@@ -58,7 +57,6 @@ pub fn Spares.on_timeout(edit self, awaited: [NodeId]) -> Swap? {
 
   failed = try awaited.first_where(node => @timeouts[node] >= timeouts_before_swap)
   spare = try @take_spare()
-  @latest = spare
   @taken += 1
   @swapped_out.push_back(failed)
   _ = @timeouts.swap_remove(failed)
