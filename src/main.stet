@@ -25,13 +25,13 @@ fn main() -> u8 {
 fn print_outcome(simulation: Simulation, has_map: Bool) -> u8 {
   cluster = simulation.cluster
   if has_map {
-    Console.print(report.copy_map(cluster, simulation.before_repair is not none))
+    Console.print(report.copy_map(cluster, simulation.stage is :repairing(_)))
   }
 
   Console.print(report.summary(cluster, simulation.crashed).trim_end())
   if cluster.store.record.seal() is none { return 1 }
 
-  before = simulation.before_repair else return 0
+  :repairing(before) = simulation.stage else return 0
   after = simulation.survey()
   Console.print(report.repair(before, after).trim_end())
   if after.short() > 0 { 3 } else { 0 }

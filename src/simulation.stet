@@ -37,8 +37,14 @@ type Event =
   | writer_wakes
   | crash(Client)
 
+pub type Stage =
+  | writing(last_acknowledgment: Duration)  // The readers haven't started.
+  | recovering                              // They have, though the writer may still be running.
+  | repairing(before: Survey)               // `before` is the log as the repair found it.
+
 pub type Simulation {
   pub readonly cluster: Cluster,
+  pub readonly stage: Stage = :writing(0s),
   scenario: Scenario,
   rng: random.Rng,
   agenda: Agenda<Event>,
@@ -49,12 +55,7 @@ pub type Simulation {
 
   // While the writer is stalled, this has its events, which wait for it to wake.
   held: List<Event>? = none,
-  have_readers_started: Bool = false,
-  last_acknowledgment: Duration = 0s,
   story: List<Text> = [],
-
-  // The log as it was when the repair started, if one has.
-  pub readonly before_repair: Survey? = none,
 }
   // The window of NOTES.md. It's written out, so that changing the constant breaks the claim.
   claim @cluster.writer.entries.size - @cluster.writer.acknowledged() <= 8
@@ -122,7 +123,7 @@ fn Simulation.tell(edit self, line: Str) {
 
 fn Simulation.is_over(self) -> Bool {
   if not @cluster.network.packets.is_empty() { return false }
-  if @before_repair is not none { return not @is_running(:repairer) }
+  if @stage is :repairing(_) { return not @is_running(:repairer) }
 
   not @is_running(:writer) and @cluster.readers.all(reader => not @is_running(:reader(reader.id)))
 }
@@ -131,9 +132,9 @@ fn Simulation.is_over(self) -> Bool {
 // nodes' returns carry over.
 fn Simulation.start_repair(edit self, start: Duration) -> Bool {
   is_sealed = @cluster.store.record.seal() is not none
-  if not @scenario.repair or not is_sealed or @before_repair is not none { return false }
+  if not @scenario.repair or not is_sealed or @stage is :repairing(_) { return false }
 
-  @before_repair = @survey()
+  @stage = :repairing(@survey())
   for id in @cluster.network.packets.keys() { @cluster.discard(id) }
   @agenda.retain(event => event is :node_returns(_))
   @agenda.add(start - @agenda.now, :timeout(:repairer))
@@ -156,7 +157,8 @@ fn Simulation.feed_writer(edit self) {
     @stop_writer()
   }
 
-  if @has_writer_stopped or @agenda.now - @last_acknowledgment >= suspicion { @start_readers() }
+  :writing(last_acknowledgment) = @stage else return
+  if @has_writer_stopped or @agenda.now - last_acknowledgment >= suspicion { @start_readers() }
 }
 
 fn Simulation.stop_writer(edit self) {
@@ -211,10 +213,8 @@ fn Simulation.return_node(edit self, node: NodeId) {
 }
 
 fn Simulation.start_readers(edit self) {
-  if @have_readers_started { return }
-
   @tell("the writer seems dead")
-  @have_readers_started = true
+  @stage = :recovering
   for id in 0..@cluster.readers.size {
     start = between(edit @rng, 10ms, 40ms)
     @agenda.add(start, :timeout(:reader(id)))
@@ -270,7 +270,9 @@ fn Simulation.deliver(edit self, id: PacketId) {
 
   if position_of(@cluster, client) != old_position {
     @patience.renew(@agenda.now)
-    if client == :writer { @last_acknowledgment = @agenda.now }
+
+    // Until the readers start, only the writer gets further, by acknowledging an entry.
+    if @stage is :writing(_) { @stage = :writing(@agenda.now) }
   }
 
   if @cluster.store.record.version != old_version { @tell_of_save(client) }

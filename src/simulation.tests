@@ -68,7 +68,7 @@ test "a reader gets past the hundreds of dead nodes that the writer swapped out"
   var simulation = Simulation(scenario), readers_start = 0s
   while simulation.step() {
     _ = simulation.take_story()
-    if not simulation.have_readers_started { readers_start = simulation.agenda.now }
+    if simulation.stage is :writing(_) { readers_start = simulation.agenda.now }
   }
 
   expect simulation.cluster.store.record.seal() is not none
@@ -110,7 +110,7 @@ test "dead spares, however many, don't stop a seal while one live spare is left"
   // The writer meets the dead spares too, unless the node fails as it ends.
   (fails_at, failed) = (each(10, 40), NodeId(rng.below(2)))
   while simulation.step() {
-    if simulation.cluster.writer.entries.size >= fails_at or simulation.have_readers_started {
+    if simulation.cluster.writer.entries.size >= fails_at or simulation.stage is :recovering {
       simulation.down.add(failed)
     }
   }
@@ -192,7 +192,7 @@ test "dead spares, however many, don't keep a range from moving to the lowest li
     patience: lost_after + 1s,
   })
 
-  while simulation.before_repair is none and simulation.step() {}
+  while simulation.stage is not :repairing(_) and simulation.step() {}
   length = simulation.cluster.store.record.seal()?.length else return
   if length <= repair_from { return }
 
@@ -227,7 +227,7 @@ test "a repair whose spares are all dead ends, in a time that doesn't depend on 
   var rng = random.new(seed)
   drawn = Scenario { ..with_many_spares(edit rng), loss: 0 }
   var simulation = Simulation(Scenario { ..drawn, repair: true, lost_after: 500ms, patience: 1.5s })
-  while simulation.before_repair is none { expect simulation.step() }
+  while simulation.stage is not :repairing(_) { expect simulation.step() }
 
   start = simulation.agenda.now
   simulation.kill_spares(edit rng, live: 0)
@@ -266,11 +266,11 @@ fn history(scenario: Scenario) -> List<Step> {
     var agenda = copy simulation.agenda
     event = agenda.next()
     before = copy simulation.cluster
-    had_repair_started = simulation.before_repair is not none
+    had_repair_started = simulation.stage is :repairing(_)
     if not simulation.step() { return steps }
 
     // No event ran.
-    if not had_repair_started and simulation.before_repair is not none { continue }
+    if not had_repair_started and simulation.stage is :repairing(_) { continue }
 
     after = simulation.cluster
     at = agenda.now
