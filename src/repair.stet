@@ -160,23 +160,25 @@ fn Repair.plan_again(edit self, range: Size) {
 fn Repair.queue_entries(edit self, range: Size, newcomers: Set<NodeId>) {
   claim identical(self, Repair { ..old self, outreach: @outreach })
 
+  group = @plans.by_range[range].group else panic("only a move has newcomers")
+  copies = @record.layout.quorums.copies
   (first, end) = (@layout().segments.at(range).first, @layout().end_of(range, @length))
   skipped = max(@start - first, 0)
   for turn in 0..end - first {
     entry = first + (skipped + turn) % (end - first)
-    for node in @whom_to_ask(entry, newcomers) { @outreach.errands.add(node, entry) }
+    var takers = stripe_of(group, copies, entry)
+    takers.retain(node => newcomers.has(node))
+    for node in @whom_to_ask(entry, takers) { @outreach.errands.add(node, entry) }
   }
 }
 
-// The newcomers that need an entry, or else the nodes that it first has to be read from.
-fn Repair.whom_to_ask(self, entry: EntryId, newcomers: Set<NodeId>) -> List<NodeId> {
-  if entry >= @start {
-    return @planned_stripe(entry).filter(node => newcomers.has(node))
-  }
+// The nodes to ask so that `takers` get an entry. They may be those that it has to be read from.
+fn Repair.whom_to_ask(self, entry: EntryId, take takers: List<NodeId>) -> List<NodeId> {
+  if entry >= @start or takers.is_empty() { return takers }
 
-  // An earlier entry was skipped, so it may not have been read.
+  // An earlier entry only goes to a spare. It was skipped, so it may not have been read.
   named = @layout().stripe(entry)
-  spares = @spares_for(entry, named).filter(node => newcomers.has(node))
+  spares = takers.filter(node => not named.has(node))
   if spares.is_empty() or @inventory.payloads.has(entry) { spares } else { named }
 }
 
