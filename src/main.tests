@@ -3,6 +3,7 @@ import server/scenarios { CommandResult, run_command }
 import ./cluster { Cluster }
 import ./drawn { random_scenario, random_start }
 import ./printout { Printout }
+import ./simulation { finished_run }
 
 pub fn with_tool(scene: fn()) { scenarios.run(main, autostart: false, scene) }
 
@@ -243,13 +244,18 @@ test "--help gives each option's cap" with scenarios {
   })
 }
 
+// The command line that asks for just this scenario.
 fn arguments_for(scenario: Scenario) -> Text {
   "--seed {scenario.seed} --nodes {scenario.nodes} --group {scenario.group}"
     + " --copies {scenario.copies} --acks {scenario.acks} --entries {scenario.entries}"
     + " --readers {scenario.readers} --writer {scenario.writer.name}"
     + " --reader-crashes {scenario.reader_crashes} --failures {scenario.failures}"
     + " --outage {scenario.outage.ms()}ms --loss {scenario.loss}"
-    + " --patience {scenario.patience.ms()}ms"
+    + " --patience {scenario.patience.ms()}ms --lost-after {scenario.lost_after.ms()}ms"
+    + " --repair-from {scenario.repair_from}"
+    + (if scenario.repair { " --repair" } else { "" })
+    + (if scenario.trace { " --trace" } else { "" })
+    + (if scenario.map { " --map" } else { "" })
 }
 
 // Some of these get enough nodes to widen the map, and some too little patience to finish.
@@ -262,16 +268,10 @@ fn printed_scenario(seed: u64) -> Scenario {
   }
 }
 
-fn final_cluster(scenario: Scenario) -> Cluster {
-  var simulation = Simulation(scenario)
-  while simulation.step() {}
-  simulation.cluster
-}
-
 // Runs a scenario through the command and also directly, and compares the two.
 fn check_printout(scenario: Scenario) {
-  cluster = final_cluster(scenario)
-  result = run_command("{arguments_for(scenario)} --map")
+  cluster = finished_run(scenario).cluster
+  result = run_command(arguments_for(Scenario { ..scenario, map: true }))
   expect result.stderr == ""
   expect result.exit_code == if cluster.store.record.state is :sealed(_) { 0 } else { 1 }
 
@@ -337,11 +337,11 @@ test "a run with no story starts with the map or the placement, even at its caps
 
 test "an empty line only parts two blocks, and a trace alone is a story" (seed: u64)
     with scenarios {
-  scenario = Scenario { ..random_scenario(seed), patience: Duration.from_ms(Int(1 + seed % 30)) }
-  trace = each("", " --trace")
-  map = each("", " --map")
+  patience = Duration.from_ms(Int(1 + seed % 30))
+  (trace, map) = (each(false, true), each(false, true))
+  scenario = Scenario { ..random_scenario(seed), patience, trace, map }
   with_tool(() => {
-    lines = run_command(arguments_for(scenario) + trace + map).stdout.lines()
+    lines = run_command(arguments_for(scenario)).stdout.lines()
     expect not lines[0].is_empty()
     for at in 1..lines.size {
       starts_block = lines[at].words().first() is some("Copies" | "Placement," | "Writer:")
@@ -393,7 +393,7 @@ test "what's printed is true of three runs with each ending, however rare" with 
     var found = 0
     for seed in 0..20_000 {
       scenario = printed_scenario(u64(seed))
-      if not has_ending(final_cluster(scenario), ending) { continue }
+      if not has_ending(finished_run(scenario).cluster, ending) { continue }
       check_printout(scenario)
       found += 1
       if found == 3 { break }
@@ -713,41 +713,63 @@ test "a range stays if its spare can't be given an earlier entry, and its tail i
   with_tool(() => expect_repair(arguments, 3, ending))
 }
 
+// A repair of the tail that moves one range, and leaves nothing short.
+data TailMove {
+  arguments: Text,
+  repair_from: Int,
+  sealed_version: Int,
+  entries: Text,
+  old_group: Text,
+  new_group: Text,
+  short_before: Int,
+}
+
 test "a tail's range moves past dead spares" with scenarios {
-  (arguments, version, range, old_group, group, counts) = each(
-    (
-      "--seed 5 --outage 1h --lost-after 30s --repair-from 33",
-      3,
-      "33-59",
-      "0 1 4 3",
-      "5 1 4 3",
-      "33: 21 short before",
-    ),
-    (
-      "--seed 2 --nodes 60 --group 10 --copies 5 --acks 3 --entries 1000 --failures 35"
-        + " --outage 1h --repair-from 966",
-      36,
-      "966-999",
-      "38 24 25 40 17 32 41 7 43 31",
-      "38 24 44 40 17 32 41 7 43 31",
-      "966: 18 short before",
-    ),
-    (
-      "--seed 1 --nodes 12 --readers 1 --failures 6 --outage 1h --lost-after 59s --repair-from 55",
-      7,
-      "55-57",
-      "8 7 2 3",
-      "8 7 2 9",
-      "55: 2 short before",
-    ),
+  move = each(
+    TailMove {
+      arguments: "--seed 5 --outage 1h --lost-after 30s",
+      repair_from: 33,
+      sealed_version: 3,
+      entries: "33-59",
+      old_group: "0 1 4 3",
+      new_group: "5 1 4 3",
+      short_before: 21,
+    },
+    TailMove {
+      arguments: "--seed 2 --nodes 60 --group 10 --copies 5 --acks 3 --entries 1000 --failures 35"
+        + " --outage 1h",
+      repair_from: 966,
+      sealed_version: 36,
+      entries: "966-999",
+      old_group: "38 24 25 40 17 32 41 7 43 31",
+      new_group: "38 24 44 40 17 32 41 7 43 31",
+      short_before: 18,
+    },
+    TailMove {
+      arguments: "--seed 1 --nodes 12 --readers 1 --failures 6 --outage 1h --lost-after 59s",
+      repair_from: 55,
+      sealed_version: 7,
+      entries: "55-57",
+      old_group: "8 7 2 3",
+      new_group: "8 7 2 9",
+      short_before: 2,
+    },
   )
 
+  arguments = "{move.arguments} --repair-from {move.repair_from}"
   with_tool(() => {
     plain = run_command(arguments).stdout
     stdout = plain
-        .replace("from version {version} of", "from version {version + 1} of")
-        .replace("{range}  nodes {old_group}\n", "{range}  nodes {group}\n")
-      + "Repair from entry {counts}, 0 short after\n  entries {range}: moved from nodes {old_group}\n"
+        .replace(
+          "from version {move.sealed_version} of",
+          "from version {move.sealed_version + 1} of",
+        )
+        .replace(
+          "{move.entries}  nodes {move.old_group}\n",
+          "{move.entries}  nodes {move.new_group}\n",
+        )
+      + "Repair from entry {move.repair_from}: {move.short_before} short before, 0 short after\n"
+      + "  entries {move.entries}: moved from nodes {move.old_group}\n"
     expect run_command("{arguments} --repair") == CommandResult { stdout }
   })
 }
@@ -804,17 +826,16 @@ test "--repair-from does nothing if it's 0 or there's no --repair, and --help ha
 
 // Runs a scenario with and without --repair. Returns the two printouts, if the log was sealed.
 fn check_repair(scenario: Scenario) -> (Printout, Printout)? {
-  arguments = "{arguments_for(scenario)} --lost-after {scenario.lost_after.ms()}ms --map"
-  plain = run_command(arguments)
+  plain = run_command(arguments_for(Scenario { ..scenario, map: true, repair_from: 0 }))
   start = scenario.repair_from
-  result = run_command("{arguments} --repair --repair-from {start}")
+  result = run_command(arguments_for(Scenario { ..scenario, map: true, repair: true }))
   if plain.exit_code == 1 {
     expect result == plain
     return none
   }
 
   (before, after) = (Printout(plain.stdout), Printout(result.stdout))
-  cluster = final_cluster(Scenario { ..scenario, repair: true })
+  cluster = finished_run(Scenario { ..scenario, repair: true }).cluster
   after.expect_true_repair(before, cluster, scenario.copies, start)
   after.expect_no_holes(scenario.copies, scenario.acks)
   expect result.stderr == ""
@@ -838,12 +859,12 @@ fn check_repair_of_dead_nodes(seed: u64, repair_from: Int = 0) -> List<Text> {
   (before, after) = check_repair(scenario) else return []
   after.expect_best_repair(before, scenario.copies, scenario.nodes, repair_from)
   if repair_from > 0 {
-    traced = run_command("{arguments_for(scenario)} --repair --repair-from {repair_from} --trace")
+    traced = run_command(arguments_for(Scenario { ..scenario, repair: true, trace: true }))
     before.expect_skipped(traced.stdout, scenario.copies, repair_from)
   }
 
   // It doesn't wait for anything once the entries that it's for are whole.
-  repairer = final_cluster(Scenario { ..scenario, repair: true }).repairer
+  repairer = finished_run(Scenario { ..scenario, repair: true }).cluster.repairer
   expect repairer.is_finished() == (after.count_short(scenario.copies, repair_from) == 0)
   after.repair
 }

@@ -204,7 +204,7 @@ pub fn Printout.expect_no_holes(self, copies: Size, acks: Size) {
   }
 }
 
-// The rest checks a repair by the ticket's words, against what the same run prints without one.
+// The rest checks a repair by README.md's rules, against what the same run prints without one.
 
 // By the story, the node is down at the end.
 fn Printout.is_down(self, node: Int) -> Bool {
@@ -308,7 +308,7 @@ fn Printout.version(self) -> Int {
   number(@heading.words().get(3) else panic("it has a version"))
 }
 
-// With such nodes, the ticket leaves only one outcome.
+// If the nodes that are down stay down and no others are lost, a repair can end in only one way.
 pub fn Printout.expect_best_repair(
   self,
   plain: Printout,

@@ -3,6 +3,12 @@ import ./drawn { random_scenario, random_start }
 import ./network { Packet }
 import ./reader { Reader }
 
+pub fn finished_run(scenario: Scenario) -> Simulation {
+  var simulation = Simulation(scenario)
+  while simulation.step() {}
+  simulation
+}
+
 // Runs to the end, and checks the rules after every event.
 fn run(scenario: Scenario) -> Cluster {
   var simulation = Simulation(scenario)
@@ -44,10 +50,8 @@ test "the writer swaps out a failed node and carries on" {
 
 test "a node that dies two seconds before the writer doesn't stop the seal" {
   quorums = Scenario { group: 5, acks: 1 }
-  var simulation =
-    Simulation(Scenario { ..quorums, seed: 66, entries: 1000, failures: 1, outage: 1h, loss: 0 })
-  while simulation.step() {}
-  expect simulation.cluster.store.record.seal() is not none
+  scenario = Scenario { ..quorums, seed: 66, entries: 1000, failures: 1, outage: 1h, loss: 0 }
+  expect finished_run(scenario).cluster.store.record.seal() is not none
 }
 
 test "a reader gets past the hundreds of dead nodes that the writer swapped out" {
@@ -667,8 +671,7 @@ test "a node that comes back just after --patience ended the run is back for the
   var found = 0
   for seed in 0..1000 {
     scenario = Scenario { ..impatient_scenario(u64(seed)), failures: 1, outage: 1h }
-    var simulation = Simulation(scenario)
-    while simulation.step() {}
+    simulation = finished_run(scenario)
     if simulation.is_over() or simulation.cluster.store.record.seal() is none { continue }
     [node] = simulation.down.keys() else continue
 
