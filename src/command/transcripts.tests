@@ -1,6 +1,6 @@
 // Whole runs of the command, each with all that it prints.
 import server/scenarios { CommandResult, run_command }
-import ./main { with_tool }
+import ../main { with_tool }
 
 fn expect_transcript(arguments: Str, exit_code: u8, transcript: Str) {
   expect run_command(arguments) == CommandResult { exit_code, stdout: "{transcript}\n" }

@@ -1,7 +1,7 @@
 // Reads the command's output back as a user would, and checks it against the cluster that it's
 // about. This calls nothing in report.stet or narration.stet.
-import ./cluster { Cluster }
-import ./layout { EntryId }
+import ../cluster { Cluster }
+import ../layout { EntryId }
 
 data Range { name: Text, entries: List<Int>, is_open_ended: Bool, group: List<Int> }
 
