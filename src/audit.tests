@@ -204,8 +204,8 @@ fn Audit.unfounded_end(self, cluster: Cluster) -> Text? {
 }
 
 // The repairer reads only where the record says to, and copies only entries of the sealed log. It
-// leaves alone the ranges that end before `start`.
-fn stray_request(cluster: Cluster, sent: [Packet], start: Int) -> Text? {
+// leaves alone the ranges that end before `repair_from`.
+fn stray_request(cluster: Cluster, sent: [Packet], repair_from: Int) -> Text? {
   record = cluster.store.record
   for packet in sent {
     :request(:repairer, :node(node, request)) = packet else continue
@@ -219,19 +219,19 @@ fn stray_request(cluster: Cluster, sent: [Packet], start: Int) -> Text? {
     }
 
     if request is :read(entry) | :copy(entry, _)
-        and (start >= seal.length
-          or record.layout.segments.list().any(segment => entry < segment.first <= start)) {
-      return "the repairer asked about entry {entry}, whose range ends before {start}"
+        and (repair_from >= seal.length
+          or record.layout.segments.list().any(segment => entry < segment.first <= repair_from)) {
+      return "the repairer asked about entry {entry}, whose range ends before {repair_from}"
     }
   }
 
   none
 }
 
-pub fn has_every_copy(cluster: Cluster, start: Int = 0) -> Bool {
+pub fn has_every_copy(cluster: Cluster, repair_from: Int = 0) -> Bool {
   record = cluster.store.record
   :sealed(seal) = record.state else return false
-  for entry in start..seal.length {
+  for entry in repair_from..seal.length {
     if count_copies(cluster, record.layout, entry) != record.layout.quorums.copies { return false }
   }
 

@@ -27,7 +27,7 @@ pub fn random_scenario(seed: u64) -> Scenario {
 }
 
 // A --repair-from for that scenario. It's mostly inside the log, and sometimes past its end.
-pub fn random_start(seed: u64) -> Int {
+pub fn random_repair_from(seed: u64) -> Int {
   var rng = random.new(~seed)
   rng.between(1, random_scenario(seed).entries + 1)
 }

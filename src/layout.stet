@@ -99,9 +99,9 @@ pub fn stripe_of(group: [NodeId], copies: Size, entry: EntryId) -> List<NodeId> 
   require 1 <= copies <= group.size
   claim result == nodes_in(group, copies, entry)
 
-  start = entry % group.size
+  first_place = entry % group.size
   List.filled_by(copies, offset => {
-    place = start + offset
+    place = first_place + offset
     group[if place < group.size { place } else { place - group.size }]
   })
 }
@@ -111,8 +111,8 @@ pub spec fn nodes_in(group: [NodeId], copies: Size, entry: EntryId) -> [NodeId] 
   require 1 <= copies <= group.size
   claim result.size == copies
 
-  start = entry % group.size
-  (group + group)[start..start + copies]
+  first_place = entry % group.size
+  (group + group)[first_place..first_place + copies]
 }
 
 // Both layouts put every entry before `end` on the same nodes.

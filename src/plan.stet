@@ -21,8 +21,8 @@ pub type Plan {
   // The group that the range is to move to, if it's to move.
   pub readonly group: List<NodeId>? = none,
 
-  // The nodes that this plan depends on: those that are named for an entry from `start` on, the
-  // spares that it picked, and the nodes that the spares' earlier entries have to be read from.
+  // The nodes that this plan depends on: those that are named for an entry from `repair_from` on,
+  // the spares that it picked, and the nodes that the spares' earlier entries have to be read from.
   pub readonly needed: List<NodeId>,
 
   // If it would rather have picked spares that are lost, they're below this node. They aren't
@@ -30,7 +30,7 @@ pub type Plan {
   pub readonly passed_below: NodeId? = none,
 
   // Where the repair starts. An earlier entry only matters if the move names a spare for it.
-  start: EntryId = 0,
+  repair_from: EntryId = 0,
 
   // The entry that held up the move when it was last looked at.
   pub readonly obstacle: EntryId? = none,
@@ -43,13 +43,13 @@ pub fn Plan.new(
   length: Size,
   candidates: Candidates,
   lost: Set<NodeId>,
-  start: EntryId = 0,
+  repair_from: EntryId = 0,
 ) -> Plan {
   old_group = layout.segments.at(range).group
-  places = named_places(layout, range, length, start)
+  places = named_places(layout, range, length, repair_from)
   var needed = places.map(place => old_group[place])
   vacant = places.filter(place => lost.has(old_group[place]))
-  if vacant.is_empty() { return Plan { needed, start } }
+  if vacant.is_empty() { return Plan { needed, repair_from } }
 
   var members = Set.of(old_group), group = copy old_group, filled = 0, end = candidates.node_count
   for node in candidates.lowest {
@@ -67,15 +67,15 @@ pub fn Plan.new(
 
   // Each node before `end` is an old member, a spare that was picked, or a spare that's lost.
   passed_below = if members.count(node => node < end) < end { some(end) } else { none }
-  if filled == 0 { return Plan { needed, passed_below, start } }
-  needed.append(earlier_sources(layout, range, group, start))
-  Plan { group, needed, passed_below, start }
+  if filled == 0 { return Plan { needed, passed_below, repair_from } }
+  needed.append(earlier_sources(layout, range, group, repair_from))
+  Plan { group, needed, passed_below, repair_from }
 }
 
-// The places that a range's entries from `start` on go to, from the left. A few entries may leave
-// some out.
-fn named_places(layout: Layout, range: Size, length: Size, start: EntryId) -> List<Size> {
-  first = max(layout.segments.at(range).first, start)
+// The places that a range's entries from `repair_from` on go to, from the left. A few entries may
+// leave some out.
+fn named_places(layout: Layout, range: Size, length: Size, repair_from: EntryId) -> List<Size> {
+  first = max(layout.segments.at(range).first, repair_from)
   entries = layout.end_of(range, length) - first
   if entries <= 0 { return [] }
 
@@ -84,13 +84,19 @@ fn named_places(layout: Layout, range: Size, length: Size, start: EntryId) -> Li
   List.filled_by(count, at => Size((first + at) % size)).sorted()
 }
 
-// The nodes that are named for those entries before `start` that a move to `group` gives a spare.
-fn earlier_sources(layout: Layout, range: Size, group: [NodeId], start: EntryId) -> List<NodeId> {
+// The nodes that are named for those entries before `repair_from` that a move to `group` gives a
+// spare.
+fn earlier_sources(
+  layout: Layout,
+  range: Size,
+  group: [NodeId],
+  repair_from: EntryId,
+) -> List<NodeId> {
   first = layout.segments.at(range).first
   var sources = Set<NodeId>()
 
   // The stripes repeat once they've gone round the group.
-  for entry in first..min(start, first + group.size) {
+  for entry in first..min(repair_from, first + group.size) {
     named = layout.stripe(entry)
     if stripe_of(group, layout.quorums.copies, entry) != named { sources.extend(named) }
   }
@@ -123,12 +129,13 @@ pub fn Plan.try_move(
   group = try @group
 
   // This may be asked many times, so it starts with the entries that are likeliest to be missing.
-  if @obstacle is some(entry) and not is_in_place(entry, layout, group, inventory, lost, @start) {
+  if @obstacle is some(entry)
+      and not is_in_place(entry, layout, group, inventory, lost, @repair_from) {
     return none
   }
 
   for entry in reverse layout.segments.at(range).first..layout.end_of(range, length) {
-    if not is_in_place(entry, layout, group, inventory, lost, @start) {
+    if not is_in_place(entry, layout, group, inventory, lost, @repair_from) {
       @obstacle = entry
       return none
     }
@@ -138,14 +145,14 @@ pub fn Plan.try_move(
 }
 
 // The entry has been read, and is on all its nodes in the new group, apart from lost ones that
-// stay. An entry before `start` only has to be on the nodes that are new to it.
+// stay. An entry before `repair_from` only has to be on the nodes that are new to it.
 fn is_in_place(
   entry: EntryId,
   layout: Layout,
   group: [NodeId],
   inventory: Inventory,
   lost: Set<NodeId>,
-  start: EntryId,
+  repair_from: EntryId,
 ) -> Bool {
   require group.size == layout.quorums.group_size
   claim if result {
@@ -154,9 +161,9 @@ fn is_in_place(
 
   old_nodes = layout.stripe(entry)
   for at, node in stripe_of(group, layout.quorums.copies, entry) {
-    is_excused = node == old_nodes[at] and (entry < start or lost.has(node))
+    is_excused = node == old_nodes[at] and (entry < repair_from or lost.has(node))
     if not is_excused and not inventory.has_copy(node, entry) { return false }
   }
 
-  entry < start or inventory.payloads.has(entry)
+  entry < repair_from or inventory.payloads.has(entry)
 }

@@ -11,9 +11,16 @@ fn plan_for(
   length: Size,
   node_count: Size,
   lost: Set<NodeId>,
-  start: EntryId = 0,
+  repair_from: EntryId = 0,
 ) -> Plan {
-  Plan(layout, range, length, Candidates(node_count, layout.quorums.group_size, lost), lost, start)
+  Plan(
+    layout,
+    range,
+    length,
+    Candidates(node_count, layout.quorums.group_size, lost),
+    lost,
+    repair_from,
+  )
 }
 
 fn last_plan(length: Size, node_count: Size, lost: [NodeId]) -> Plan {
@@ -94,31 +101,33 @@ test "lost nodes that stay hold up no move, unless they're all that an entry has
   expect (plan.try_move(layout, 0, length, inventory, lost) is none) == (length == 3)
 }
 
-test "a lost node keeps its place unless it's named for an entry from the start on" {
+test "a lost node keeps its place unless it's named for an entry from --repair-from on" {
   // Entry 7 is on nodes 3 and 5, and entry 8 on nodes 5 and 1.
   lost = Set<NodeId>.of([2, 3])
-  expect plan_for(two_ranges(), 1, 9, 9, lost, start: 7).group == [5, 1, 2, 0]
-  expect plan_for(two_ranges(), 1, 9, 9, lost, start: 8) == Plan { needed: [5, 1], start: 8 }
+  expect plan_for(two_ranges(), 1, 9, 9, lost, repair_from: 7).group == [5, 1, 2, 0]
+  expect plan_for(two_ranges(), 1, 9, 9, lost, repair_from: 8)
+    == Plan { needed: [5, 1], repair_from: 8 }
 
-  (range, start) = each((0, 3), (0, 4), (1, 9))
-  expect plan_for(two_ranges(), range, 9, 9, lost, start) == Plan { needed: [], start }
+  (range, repair_from) = each((0, 3), (0, 4), (1, 9))
+  expect plan_for(two_ranges(), range, 9, 9, lost, repair_from) == Plan { needed: [], repair_from }
 }
 
 test "a move needs the nodes that its spare's earlier entries are read from, and no others" {
   // Entries 1 and 5 are on nodes 1 and 2, and entries 0, 4 and 8 on nodes 0 and 1.
   layout = Layout(Quorums { group_size: 4, copies: 2, acks: 1 })
-  expect Set.of(plan_for(layout, 0, 9, 5, Set.of([1]), start: 8).needed) == Set.of([0, 1, 2, 4])
+  expect Set.of(plan_for(layout, 0, 9, 5, Set.of([1]), repair_from: 8).needed)
+    == Set.of([0, 1, 2, 4])
 
   // With no spare, there's no move.
-  expect plan_for(layout, 0, 9, 4, Set.of([1]), start: 8).needed == [0, 1]
+  expect plan_for(layout, 0, 9, 4, Set.of([1]), repair_from: 8).needed == [0, 1]
 }
 
-test "of the entries before the start, a move waits for just the spare's copies" {
+test "of the entries before --repair-from, a move waits for just the spare's copies" {
   // Node 4 takes node 1's place, which is for entries 0, 1 and 4. Nobody has read entries 2 and 3.
   layout = Layout(Quorums { group_size: 4, copies: 2, acks: 1 })
   lost = Set<NodeId>.of([1])
   copies: List<(NodeId, EntryId)> = [(4, 0), (4, 1), (0, 4), (4, 4)]
-  var plan = plan_for(layout, 0, 5, 5, lost, start: 4)
+  var plan = plan_for(layout, 0, 5, 5, lost, repair_from: 4)
   for missing in copies {
     inventory = inventory_of(copies.filter(held => held != missing))
     expect plan.try_move(layout, 0, 5, inventory, lost) is none

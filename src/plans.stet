@@ -23,15 +23,20 @@ pub type Plans {
   candidates: Candidates,
   are_candidates_outdated: Bool = false,
   node_count: Size,
-  start: EntryId,
+  repair_from: EntryId,
 }
 
 // At first no node is lost, so no range is to move.
-pub fn Plans.new(layout: Layout, length: Size, node_count: Size, start: EntryId = 0) -> Plans {
+pub fn Plans.new(
+  layout: Layout,
+  length: Size,
+  node_count: Size,
+  repair_from: EntryId = 0,
+) -> Plans {
   candidates = Candidates(node_count, layout.quorums.group_size, Set())
-  var plans = Plans { by_range: [], candidates, node_count, start }
+  var plans = Plans { by_range: [], candidates, node_count, repair_from }
   for range in 0..layout.segments.size {
-    plan = Plan(layout, range, length, candidates, Set(), start)
+    plan = Plan(layout, range, length, candidates, Set(), repair_from)
     for node in plan.needed { plans.needed_by.get_or_insert(node, Set()).add(range) }
     plans.by_range.push(plan)
   }
@@ -85,7 +90,7 @@ pub fn Plans.revise(
     @are_candidates_outdated = false
   }
 
-  old_plan = @update(range, Plan(layout, range, length, @candidates, lost, @start))
+  old_plan = @update(range, Plan(layout, range, length, @candidates, lost, @repair_from))
   plan = @by_range[range]
   Revision {
     needed: plan.needed,

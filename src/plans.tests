@@ -67,8 +67,8 @@ test "a range that isn't ready holds up no later one" {
     == Move { range: 1, layout: two_ranges().regrouped(1, [3, 1]) }
 }
 
-test "a node that's only named before the start isn't needed" {
-  plans = Plans(two_ranges(), 10, 4, start: 5)
+test "a node that's only named before --repair-from isn't needed" {
+  plans = Plans(two_ranges(), 10, 4, repair_from: 5)
   expect [0, 1, 2, 3].filter(node => plans.needs(node)) == [1, 2]
 }
 

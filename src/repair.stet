@@ -1,8 +1,8 @@
 // The repairer's job, once it has the sealed record: to ask each node for each entry that it's
 // named for, to give it those that it lacks, and to move ranges off the nodes that are lost.
 //
-// It skips the entries before `start`, with one exception. A range moves whole, so a spare has to
-// be given every entry that its place is for, or the log could get a hole.
+// It skips the entries before `repair_from`, with one exception. A range moves whole, so a spare
+// has to be given every entry that its place is for, or the log could get a hole.
 import ./inventory { Inventory }
 import ./layout { EntryId, Layout, NodeId, stripe_of }
 import ./messages { Request }
@@ -20,7 +20,7 @@ pub type Repair {
   // A move that the store hasn't confirmed. It may have been saved, so it's never taken back.
   pub readonly pending: Move? = none,
 
-  start: EntryId,
+  repair_from: EntryId,
   node_count: Size,
   plans: Plans,
   pub readonly outreach: Outreach,
@@ -32,18 +32,18 @@ pub fn Repair.new(
   length: Size,
   node_count: Size,
   lost_after: Size,
-  start: EntryId = 0,
+  repair_from: EntryId = 0,
 ) -> Repair {
   claim result.record == old record and result.length == length and result.pending is none
   claim result.inventory.receipts.is_empty() and result.inventory.payloads.is_empty()
 
   var outreach = Outreach(lost_after)
-  for entry in start..length {
+  for entry in repair_from..length {
     for node in record.layout.stripe(entry) { outreach.errands.add(node, entry) }
   }
 
-  plans = Plans(record.layout, length, node_count, start)
-  Repair { record, length, start, node_count, plans, outreach }
+  plans = Plans(record.layout, length, node_count, repair_from)
+  Repair { record, length, repair_from, node_count, plans, outreach }
 }
 
 pub fn Repair.is_finished(self) -> Bool {
@@ -163,7 +163,7 @@ fn Repair.queue_entries(edit self, range: Size, newcomers: Set<NodeId>) {
   group = @plans.by_range[range].group else panic("only a move has newcomers")
   copies = @record.layout.quorums.copies
   (first, end) = (@layout().segments.at(range).first, @layout().end_of(range, @length))
-  skipped = max(@start - first, 0)
+  skipped = max(@repair_from - first, 0)
   for turn in 0..end - first {
     entry = first + (skipped + turn) % (end - first)
     var takers = stripe_of(group, copies, entry)
@@ -174,7 +174,7 @@ fn Repair.queue_entries(edit self, range: Size, newcomers: Set<NodeId>) {
 
 // The nodes to ask so that `takers` get an entry. They may be those that it has to be read from.
 fn Repair.whom_to_ask(self, entry: EntryId, take takers: List<NodeId>) -> List<NodeId> {
-  if entry >= @start or takers.is_empty() { return takers }
+  if entry >= @repair_from or takers.is_empty() { return takers }
 
   // An earlier entry only goes to a spare. It was skipped, so it may not have been read.
   named = @layout().stripe(entry)
@@ -200,7 +200,7 @@ fn Repair.hand_out(edit self, entry: EntryId) -> List<Request> {
   claim every request in result { request is :node(_, _) and @may_send(request) }
 
   named = @layout().stripe(entry)
-  waiting = named.filter(node => entry >= @start and @inventory.has_denied(node, entry))
+  waiting = named.filter(node => entry >= @repair_from and @inventory.has_denied(node, entry))
     + @spares_for(entry, named)
   var requests = List<Request>()
   for node in waiting {
@@ -233,7 +233,7 @@ fn Repair.request_for(self, node: NodeId, entry: EntryId) -> storage.Request? {
 
   if @inventory.has_copy(node, entry) { return none }
   if @layout().stripe(entry).has(node) {
-    if entry < @start and not @is_sought(entry) { return none }
+    if entry < @repair_from and not @is_sought(entry) { return none }
     if not @inventory.has_denied(node, entry) { return :read(entry) }
   } else if not @planned_stripe(entry).has(node) {
     return none

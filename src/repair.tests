@@ -3,10 +3,10 @@ import ./metadata { Seal }
 
 // Entry 0 is on nodes 0, 1 and 2, and entry 1 on nodes 1, 2 and 3. Nodes 4 and 5 are spare, and a
 // node is lost at its third timeout.
-fn new_repair(length: Size, start: EntryId = 0) -> Repair {
+fn new_repair(length: Size, repair_from: EntryId = 0) -> Repair {
   open = Record(Quorums { group_size: 4, copies: 3, acks: 2 })
   sealed = open.next(:sealed(Seal { length, reader: 0 }), open.layout)
-  Repair(sealed, length, 6, lost_after: 2, start: start)
+  Repair(sealed, length, 6, lost_after: 2, repair_from: repair_from)
 }
 
 fn fences(nodes: [NodeId]) -> List<Request> { nodes.map(node => Request.node(node, :fence)) }
@@ -136,8 +136,8 @@ test "a node that a pending move replaces isn't read from, since the move may be
   expect repair.on_reply(1, :fenced(0)).is_empty()
 }
 
-test "no node is asked about an entry before the start, or waited for on its account" {
-  var repair = new_repair(2, start: 1)
+test "no node is asked about an entry before --repair-from, or waited for on its account" {
+  var repair = new_repair(2, repair_from: 1)
   expect repair.requests() == fences([1, 2, 3])
   for node in 1..4 {
     expect repair.on_reply(node, :fenced(0)) == [:node(node, :read(1))]
@@ -150,7 +150,7 @@ test "no node is asked about an entry before the start, or waited for on its acc
 // The repair starts at entry 2, which nodes 2 and 0 have. Node 3 has just been lost, and its place
 // is also for entry 1, which is on nodes 1, 2 and 3.
 fn tail_with_lost_node() -> Repair {
-  var repair = new_repair(3, start: 2)
+  var repair = new_repair(3, repair_from: 2)
   for node in [2, 0] { _ = repair.on_reply(node, :found(2, "c")) }
   for _ in 0..2 { expect repair.on_timeout() == fences([3]) }
   expect repair.on_timeout()

@@ -7,13 +7,13 @@ pub type Repairer {
   pub readonly repair: Repair? = none,
   node_count: Size,
   lost_after: Size,
-  start: Int,
+  repair_from: Int,
 }
 
 // The repairer has no clock, so `lost_after` is counted in timeouts. The repair begins at entry
-// `start`, which may be past the end.
-pub fn Repairer.new(node_count: Size, lost_after: Size, start: Int) -> Repairer {
-  Repairer { node_count, lost_after, start }
+// `repair_from`, which may be past the end.
+pub fn Repairer.new(node_count: Size, lost_after: Size, repair_from: Int) -> Repairer {
+  Repairer { node_count, lost_after, repair_from }
 }
 
 pub fn Repairer.is_finished(self) -> Bool { @repair is some(repair) and repair.is_finished() }
@@ -46,7 +46,7 @@ fn Repairer.on_record(edit self, record: Record) -> List<Request> {
   }
 
   seal = record.seal() else return []
-  var repair = Repair(record, seal.length, @node_count, @lost_after, min(@start, seal.length))
+  var repair = Repair(record, seal.length, @node_count, @lost_after, min(@repair_from, seal.length))
   requests = repair.requests()
   @repair = repair
   requests

@@ -24,7 +24,7 @@ pub fn summary(cluster: Cluster, crashed: Set<Client>) -> Text {
 
 // The counts at the repair's start and end, and lines for the ranges that moved or are still short.
 pub fn repair(before: Survey, after: Survey) -> Text {
-  title = if after.start == 0 { "Repair" } else { "Repair from entry {after.start}" }
+  title = if after.repair_from == 0 { "Repair" } else { "Repair from entry {after.repair_from}" }
   var text = "{title}: {before.short()} short before, {after.short()} short after\n"
   for at, range in after.ranges {
     name = entry_range(range.segment.first, range.end)

@@ -130,15 +130,15 @@ fn Simulation.is_over(self) -> Bool {
 
 // Returns false if there's no repair to start. Of all that was still to happen in the run, only the
 // nodes' returns carry over.
-fn Simulation.start_repair(edit self, start: Duration) -> Bool {
+fn Simulation.start_repair(edit self, at: Duration) -> Bool {
   is_sealed = @cluster.store.record.seal() is not none
   if not @scenario.repair or not is_sealed or @stage is :repairing(_) { return false }
 
   @stage = :repairing(@survey())
   for id in @cluster.network.packets.keys() { @cluster.discard(id) }
   @agenda.retain(event => event is :node_returns(_))
-  @agenda.add(start - @agenda.now, :timeout(:repairer))
-  @patience.renew(start)
+  @agenda.add(at - @agenda.now, :timeout(:repairer))
+  @patience.renew(at)
   true
 }
 
@@ -216,10 +216,10 @@ fn Simulation.start_readers(edit self) {
   @tell("the writer seems dead")
   @stage = :recovering
   for id in 0..@cluster.readers.size {
-    start = between(edit @rng, 10ms, 40ms)
-    @agenda.add(start, :timeout(:reader(id)))
+    delay = between(edit @rng, 10ms, 40ms)
+    @agenda.add(delay, :timeout(:reader(id)))
     if id < @scenario.reader_crashes {
-      @agenda.add(start + between(edit @rng, 0s, recovery_time), :crash(:reader(id)))
+      @agenda.add(delay + between(edit @rng, 0s, recovery_time), :crash(:reader(id)))
     }
   }
 }

@@ -12,17 +12,17 @@ pub data RangeSurvey {
   unreadable: Size = 0,
 }
 
-// The entries before `start` aren't counted.
-pub data Survey { start: Int, ranges: List<RangeSurvey> }
+// The entries before `repair_from` aren't counted.
+pub data Survey { repair_from: Int, ranges: List<RangeSurvey> }
 
-pub fn Survey.new(cluster: Cluster, down: Set<NodeId>, start: Int) -> Survey {
+pub fn Survey.new(cluster: Cluster, down: Set<NodeId>, repair_from: Int) -> Survey {
   layout = cluster.store.record.layout
   seal = cluster.store.record.seal() else panic("only a sealed log is surveyed")
   var ranges = List<RangeSurvey>()
   for at, segment in layout.segments.list() {
     end = layout.end_of(at, seal.length)
     var range = RangeSurvey { segment, end }
-    for entry in max(segment.first, start)..end {
+    for entry in max(segment.first, repair_from)..end {
       working = layout.stripe(entry)
         .count(node => not down.has(node) and cluster.nodes[node].entries.has(entry))
       if working < layout.quorums.copies { range.short += 1 }
@@ -32,7 +32,7 @@ pub fn Survey.new(cluster: Cluster, down: Set<NodeId>, start: Int) -> Survey {
     ranges.push(range)
   }
 
-  Survey { start, ranges }
+  Survey { repair_from, ranges }
 }
 
 pub fn Survey.short(self) -> Int { @ranges.sum(range => range.short) }

@@ -219,14 +219,14 @@ fn Printout.working_copies(self, range: Range, copies: Size) -> List<Int> {
   })
 }
 
-// The same range, with just its entries from `start` on.
-fn Range.tail(self, start: Int) -> Range {
-  Range { ..self, entries: @entries.filter(entry => entry >= start) }
+// The same range, with just its entries from `repair_from` on.
+fn Range.tail(self, repair_from: Int) -> Range {
+  Range { ..self, entries: @entries.filter(entry => entry >= repair_from) }
 }
 
-pub fn Printout.count_short(self, copies: Size, start: Int) -> Int {
+pub fn Printout.count_short(self, copies: Size, repair_from: Int) -> Int {
   @ranges
-    .flat_map(range => @working_copies(range.tail(start), copies))
+    .flat_map(range => @working_copies(range.tail(repair_from), copies))
     .count(working => working < copies)
 }
 
@@ -235,7 +235,7 @@ pub fn Printout.expect_true_repair(
   plain: Printout,
   cluster: Cluster,
   copies: Size,
-  start: Int,
+  repair_from: Int,
 ) {
   @expect_true_placement(cluster)
   @expect_true_map(cluster)
@@ -251,20 +251,21 @@ pub fn Printout.expect_true_repair(
     }
   }
 
-  title = if start == 0 { "Repair" } else { "Repair from entry {start}" }
-  (short_before, short_after) = (plain.count_short(copies, start), @count_short(copies, start))
+  title = if repair_from == 0 { "Repair" } else { "Repair from entry {repair_from}" }
+  (short_before, short_after) =
+    (plain.count_short(copies, repair_from), @count_short(copies, repair_from))
   var lines: List<Text> = ["{title}: {short_before} short before, {short_after} short after"]
   for at, range in @ranges {
     old_group = plain.ranges[at].group
     if range.group != old_group {
-      expect not range.tail(start).entries.is_empty()
+      expect not range.tail(repair_from).entries.is_empty()
       nodes = old_group.map(node => "{node}").join(" ")
       lines.push(
         "  {range.name}: moved from {if old_group.size == 1 { "node" } else { "nodes" }} {nodes}"
       )
     }
 
-    working = @working_copies(range.tail(start), copies)
+    working = @working_copies(range.tail(repair_from), copies)
     short = working.count(count => count < copies)
     unreadable = working.count(count => count == 0)
     if short > 0 {
@@ -281,9 +282,9 @@ fn Printout.group_after_repair(
   range: Range,
   copies: Size,
   node_count: Size,
-  start: Int,
+  repair_from: Int,
 ) -> List<Int> {
-  leaving = @dead_nodes(range.tail(start), copies)
+  leaving = @dead_nodes(range.tail(repair_from), copies)
   var spares =
     numbers(0, node_count).filter(node => not range.group.has(node) and not @is_down(node))
   group = range.group.map(node => {
@@ -292,7 +293,8 @@ fn Printout.group_after_repair(
 
   for index, working in @working_copies(range, copies) {
     entry = range.entries[index]
-    is_needed = entry >= start or stripe(group, copies, entry) != stripe(range.group, copies, entry)
+    is_needed =
+      entry >= repair_from or stripe(group, copies, entry) != stripe(range.group, copies, entry)
     if is_needed and working == 0 { return range.group }
   }
 
@@ -314,19 +316,19 @@ pub fn Printout.expect_best_repair(
   plain: Printout,
   copies: Size,
   node_count: Size,
-  start: Int,
+  repair_from: Int,
 ) {
   var moves = 0
   for at, range in @ranges {
     before = plain.ranges[at]
-    expect range.group == plain.group_after_repair(before, copies, node_count, start)
+    expect range.group == plain.group_after_repair(before, copies, node_count, repair_from)
     if range.group != before.group { moves += 1 }
 
     had = plain.working_copies(before, copies)
     for index, working in @working_copies(range, copies) {
       entry = range.entries[index]
       named = stripe(range.group, copies, entry)
-      if entry >= start {
+      if entry >= repair_from {
         expect working == if had[index] > 0 { named.count(node => not @is_down(node)) } else { 0 }
       } else {
         expect working == had[index] + named.count(node => not before.group.has(node))
@@ -337,16 +339,16 @@ pub fn Printout.expect_best_repair(
   expect @version() == plain.version() + moves
 }
 
-// With such nodes, an entry before `start` is only read or copied if it's on one that has to leave
-// its range, and then only a spare is given it. This goes by the repair's `trace`.
-pub fn Printout.expect_skipped(self, trace: Str, copies: Size, start: Int) {
+// With such nodes, an entry before `repair_from` is only read or copied if it's on one that has to
+// leave its range, and then only a spare is given it. This goes by the repair's `trace`.
+pub fn Printout.expect_skipped(self, trace: Str, copies: Size, repair_from: Int) {
   for line in trace.lines() {
     [_, "ms", "repairer", "->", "node", to, verb, word, ..] = line.words().list() else continue
-    if verb == "fence" or number(word) >= start { continue }
+    if verb == "fence" or number(word) >= repair_from { continue }
 
     entry = number(word)
     range = @ranges.first_where(range => range.entries.has(entry)) else panic("it's in the log")
-    leaving = @dead_nodes(range.tail(start), copies)
+    leaving = @dead_nodes(range.tail(repair_from), copies)
     expect stripe(range.group, copies, entry).any(node => leaving.has(node))
     expect range.group.has(number(to.trim_suffix(":"))) == (verb == "read")
   }

@@ -1,6 +1,6 @@
 // Reads back what drawn repairs print, and compares it with the cluster and a plain model.
 import server/scenarios { run_command }
-import ../drawn { random_scenario, random_start }
+import ../drawn { random_scenario, random_repair_from }
 import ../main { with_tool }
 import ../scenario { Scenario }
 import ../simulation { finished_run }
@@ -10,19 +10,19 @@ import ./printout { Printout }
 // Runs a scenario with and without --repair. Returns the two printouts, if the log was sealed.
 fn check_repair(scenario: Scenario) -> (Printout, Printout)? {
   plain = run_command(arguments_for(Scenario { ..scenario, map: true, repair_from: 0 }))
-  start = scenario.repair_from
   result = run_command(arguments_for(Scenario { ..scenario, map: true, repair: true }))
   if plain.exit_code == 1 {
     expect result == plain
     return none
   }
 
+  repair_from = scenario.repair_from
   (before, after) = (Printout(plain.stdout), Printout(result.stdout))
   cluster = finished_run(Scenario { ..scenario, repair: true }).cluster
-  after.expect_true_repair(before, cluster, scenario.copies, start)
+  after.expect_true_repair(before, cluster, scenario.copies, repair_from)
   after.expect_no_holes(scenario.copies, scenario.acks)
   expect result.stderr == ""
-  expect result.exit_code == if after.count_short(scenario.copies, start) > 0 { 3 } else { 0 }
+  expect result.exit_code == if after.count_short(scenario.copies, repair_from) > 0 { 3 } else { 0 }
   (before, after)
 }
 
@@ -46,14 +46,14 @@ test "what a repair prints is true, and there's no hole wherever it stops" (seed
     with scenarios {
   patience = each(Duration.from_ms(Int(60 + seed % 200)), 1m)
   lost_after = Duration.from_ms(Int(1 + seed % 97))
-  repair_from = each(0, random_start(seed))
+  repair_from = each(0, random_repair_from(seed))
   with_tool(() => {
     _ = check_repair(Scenario { ..printed_scenario(seed), patience, lost_after, repair_from })
   })
 }
 
 test "with nodes dead for good, a repair ends as a plain model says" (seed: u64) with scenarios {
-  repair_from = each(0, random_start(seed))
+  repair_from = each(0, random_repair_from(seed))
   with_tool(() => { _ = check_repair_of_dead_nodes(seed, repair_from) })
 }
 
@@ -65,8 +65,10 @@ test "the model agrees on fixed runs, which have each way that a range can end u
   with_tool(() => {
     var endings = Set<Text>()
     for seed in first_seed..first_seed + 400 {
-      lines =
-        check_repair_of_dead_nodes(u64(seed), if is_tail { random_start(u64(seed)) } else { 0 })
+      lines = check_repair_of_dead_nodes(
+        u64(seed),
+        if is_tail { random_repair_from(u64(seed)) } else { 0 },
+      )
       for at in 1..lines.size {
         is_same_range = lines[at].cut(':').0 == lines[at - 1].cut(':').0
         endings.add(

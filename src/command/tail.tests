@@ -112,8 +112,8 @@ test "a dead node that's only named before --repair-from keeps its place" with s
 }
 
 test "past the last entry, there's nothing to repair" with scenarios {
-  start = each("16", "100", "9223372036854775807")
-  arguments = "--seed 136 --entries 20 --readers 1 --outage 1h --repair-from {start}"
+  repair_from = each("16", "100", "9223372036854775807")
+  arguments = "--seed 136 --entries 20 --readers 1 --outage 1h --repair-from {repair_from}"
   ending = """
     Placement, from version 3 of the record:
       entries 0-15  nodes 0 1 2 3
@@ -122,7 +122,7 @@ test "past the last entry, there's nothing to repair" with scenarios {
     Writer: 20 written, 16 acknowledged
     Reader 0: the last entry is 15
     Final length: 16, sealed by reader 0
-    Repair from entry {start}: 0 short before, 0 short after
+    Repair from entry {repair_from}: 0 short before, 0 short after
     """
   with_tool(() => expect_repair(arguments, 0, ending))
 }
@@ -227,14 +227,15 @@ test "a repair whose spares are all dead still ends" with scenarios {
 
 test "--repair-from does nothing if it's 0 or there's no --repair, and --help has it"
     with scenarios {
-  (arguments, start) = each(
+  (arguments, repair_from) = each(
     ("--seed 136 --entries 20 --readers 1 --outage 1h --repair", 0),
     ("--seed 38 --entries 12 --readers 1 --failures 0 --loss 20", 6),
   )
 
   extra = each("", " --map --trace")
   with_tool(() => {
-    expect run_command("{arguments}{extra} --repair-from {start}") == run_command(arguments + extra)
+    expect run_command("{arguments}{extra} --repair-from {repair_from}")
+      == run_command(arguments + extra)
     expect run_command("--help").stdout.contains("\n  --repair-from N  ")
   })
 }
