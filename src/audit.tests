@@ -54,7 +54,7 @@ pub type Audit {
 
   // Where the writer last said that it would send its entries.
   writer_layout: Layout,
-  have_answered_a_reader: Set<NodeId> = Set(),  // or the repairer
+  have_answered_reader_or_repairer: Set<NodeId> = Set(),
   denials: Set<Denial> = Set(),
   repair_from: Int,
 }
@@ -87,7 +87,7 @@ fn Audit.remember(edit self, cluster: Cluster, sent: [Packet]) {
   if @record.state == :open { @writer_layout = @record.layout }
   for packet in sent {
     :reply(client, :node(node, reply)) = packet else continue
-    if client != :writer { @have_answered_a_reader.add(node) }
+    if client != :writer { @have_answered_reader_or_repairer.add(node) }
     if client is :reader(reader) and reply is :absent(entry) {
       @denials.add(Denial { reader, node, entry })
     }
@@ -145,8 +145,8 @@ fn is_one_move(before: Record, after: Record) -> Bool {
 fn Audit.late_write(self, sent: [Packet]) -> Text? {
   for packet in sent {
     :reply(:writer, :node(node, reply)) = packet else continue
-    if @have_answered_a_reader.has(node) and reply != :refused {
-      return "node {node} took a write after it answered a reader"
+    if @have_answered_reader_or_repairer.has(node) and reply != :refused {
+      return "node {node} took a write after it answered a reader or the repairer"
     }
   }
 

@@ -48,13 +48,12 @@ pub type Cluster {
   claim every method { keeps_every_copy(old @nodes, @nodes) }
   claim every method { keeps_the_writer_out(old @nodes, @nodes) }
 
-// The repairer takes a node for lost once it has been silent for `lost_after` timeouts, and begins
-// at entry `repair_from`.
+// The last two parameters are the repairer's.
 pub fn Cluster.new(
   quorums: Quorums,
   node_count: Size,
   reader_count: Size,
-  lost_after: Size,
+  timeouts_before_lost: Size,
   repair_from: Int = 0,
 ) -> Cluster {
   require quorums.group_size <= node_count
@@ -68,7 +67,7 @@ pub fn Cluster.new(
     store,
     writer,
     readers,
-    repairer: Repairer(node_count, lost_after, repair_from),
+    repairer: Repairer(node_count, timeouts_before_lost, repair_from),
     network: Network(),
     last_open: proof_only(store.record),
     first_sealed: proof_only(store.record),

@@ -35,7 +35,7 @@ fn Cluster.start_reader(edit self, id: Size) {
 
 // Nodes 0, 1 and 2 are the group, and node 3 is spare. Entry 0 is on its way to them.
 fn cluster_with_entry(acks: Size = 2) -> Cluster {
-  var cluster = Cluster(Quorums { group_size: 3, copies: 3, acks }, 4, 2, lost_after: 1)
+  var cluster = Cluster(Quorums { group_size: 3, copies: 3, acks }, 4, 2, timeouts_before_lost: 1)
   cluster.append("a")
   cluster
 }
@@ -186,7 +186,7 @@ fn random_cluster(edit rng: random.Rng, repair_from: Int = 0) -> Cluster {
   group_size = rng.between(1, 4)
   copies = rng.between(1, group_size)
   quorums = Quorums { group_size, copies, acks: rng.between(1, copies) }
-  Cluster(quorums, group_size + rng.below(3), 3, lost_after: 1, repair_from: repair_from)
+  Cluster(quorums, group_size + rng.below(3), 3, timeouts_before_lost: 1, repair_from: repair_from)
 }
 
 fn Cluster.deliver_all(edit self, edit audit: Audit) {
@@ -261,7 +261,8 @@ test "the audit notices a write that's taken after an answer to a reader" {
 
   var audit = Audit(answered)
   expect audit.broken_rule(answered) is none
-  expect audit.broken_rule(written) == "node 1 took a write after it answered a reader"
+  expect audit.broken_rule(written)
+    == "node 1 took a write after it answered a reader or the repairer"
 }
 
 test "the audit notices a seal whose denials it never saw, and a seal that's undone" {

@@ -4,7 +4,7 @@ import ./layout { NodeId }
 
 pub type Contacts {
   // A node is lost once it has been asked for this many whole periods between timeouts.
-  lost_after: Size,
+  timeouts_before_lost: Size,
   pub readonly lost: Set<NodeId> = Set(),
 
   // The nodes that have answered, and haven't been lost since.
@@ -14,7 +14,7 @@ pub type Contacts {
   timeouts: Map<NodeId, Size> = Map(),
 }
 
-pub fn Contacts.new(lost_after: Size) -> Contacts { Contacts { lost_after } }
+pub fn Contacts.new(timeouts_before_lost: Size) -> Contacts { Contacts { timeouts_before_lost } }
 
 // Returns true if the node was lost until now.
 pub fn Contacts.on_answer(edit self, node: NodeId) -> Bool {
@@ -29,7 +29,7 @@ pub fn Contacts.on_timeout(edit self, node: NodeId) -> Bool {
   timeouts += 1
 
   // The first may come just after the node was asked, so it doesn't end a whole period.
-  if timeouts <= @lost_after { return false }
+  if timeouts <= @timeouts_before_lost { return false }
   _ = @answering.swap_remove(node)
   @lost.add(node)
 }
@@ -40,7 +40,7 @@ pub fn Contacts.is_untried(self, node: NodeId) -> Bool {
 }
 
 pub fn Contacts.has_been_lost_for(self, node: NodeId, timeouts: Size) -> Bool {
-  @timeouts.get(node) is some(count) and count > @lost_after + timeouts
+  @timeouts.get(node) is some(count) and count > @timeouts_before_lost + timeouts
 }
 
 test "a node is lost after whole periods of silence, and only until it answers" {

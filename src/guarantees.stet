@@ -111,7 +111,7 @@ spec fn keeps_every_copy(before: [Node], after: [Node]) -> Bool {
 
 // A node is fenced by the time that its answer to a reader or the repairer is sent, whatever it was
 // asked.
-pub proof fn an_answer_to_a_reader_fences_the_node(cluster: Cluster) {
+pub proof fn an_answer_to_a_reader_or_the_repairer_fences_the_node(cluster: Cluster) {
   claim every _, packet in cluster.network.packets {
     if packet is :reply(:reader(_) | :repairer, :node(node, _)) {
       node < cluster.nodes.size and cluster.nodes[node].is_fenced

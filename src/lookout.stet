@@ -1,5 +1,5 @@
 // Asks possible spares before they're needed, so that the dead ones are lost together, and not one
-// `lost_after` after another. It covers the lowest-numbered nodes, and more at each timeout, until
+// --lost-after after another. It covers the lowest-numbered nodes, and more at each timeout, until
 // a group's worth of them answer. That's enough to fill any range's places.
 import ./layout { NodeId }
 

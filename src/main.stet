@@ -4,11 +4,11 @@
 // if an option is wrong, and 3 if a repair left an entry short.
 import cli
 import ./report
-import ./scenario { Scenario, range_of }
+import ./scenario { Scenario, limits_of }
 import ./simulation { Simulation }
 
 fn main() -> u8 {
-  scenario = cli.read<Scenario>("sealog") catch e { return cli.report(with_range(e)) }
+  scenario = cli.read<Scenario>("sealog") catch e { return cli.report(with_limits(e)) }
   var simulation = Simulation(scenario), has_story = false
   while simulation.step() {
     for line in simulation.take_story() {
@@ -37,12 +37,12 @@ fn print_outcome(simulation: Simulation, has_map: Bool) -> u8 {
   if after.short() > 0 { 3 } else { 0 }
 }
 
-// cli leaves out an option's range if the value is too large even to read.
-fn with_range(take e: cli.Error) -> cli.Error {
-  range = range_of(e.name) else return e
+// cli leaves out an option's limits if the value is too large even to read.
+fn with_limits(take e: cli.Error) -> cli.Error {
+  limits = limits_of(e.name) else return e
   match e.reason {
-    :invalid => cli.invalid("sealog", "{e.name} must be {range}")
-    :bad_duration => cli.invalid("sealog", "{e.name}{e.reason.behind}, and must be {range}")
+    :invalid => cli.invalid("sealog", "{e.name} must be {limits}")
+    :bad_duration => cli.invalid("sealog", "{e.name}{e.reason.behind}, and must be {limits}")
     else => e
   }
 }

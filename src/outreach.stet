@@ -25,7 +25,9 @@ pub type Outreach {
   pub readonly untried_spares: Size = 0,
 }
 
-pub fn Outreach.new(lost_after: Size) -> Outreach { Outreach { contacts: Contacts(lost_after) } }
+pub fn Outreach.new(timeouts_before_lost: Size) -> Outreach {
+  Outreach { contacts: Contacts(timeouts_before_lost) }
+}
 
 // Returns the nodes that this timeout makes lost.
 pub fn Outreach.on_timeout(edit self) -> List<NodeId> {

@@ -31,13 +31,13 @@ pub fn Repair.new(
   take record: Record,
   length: Size,
   node_count: Size,
-  lost_after: Size,
+  timeouts_before_lost: Size,
   repair_from: EntryId = 0,
 ) -> Repair {
   claim result.record == old record and result.length == length and result.pending is none
   claim result.inventory.receipts.is_empty() and result.inventory.payloads.is_empty()
 
-  var outreach = Outreach(lost_after)
+  var outreach = Outreach(timeouts_before_lost)
   for entry in repair_from..length {
     for node in record.layout.stripe(entry) { outreach.errands.add(node, entry) }
   }

@@ -6,7 +6,7 @@ import ./metadata { Seal }
 fn new_repair(length: Size, repair_from: EntryId = 0) -> Repair {
   open = Record(Quorums { group_size: 4, copies: 3, acks: 2 })
   sealed = open.next(:sealed(Seal { length, reader: 0 }), open.layout)
-  Repair(sealed, length, 6, lost_after: 2, repair_from: repair_from)
+  Repair(sealed, length, 6, timeouts_before_lost: 2, repair_from: repair_from)
 }
 
 fn fences(nodes: [NodeId]) -> List<Request> { nodes.map(node => Request.node(node, :fence)) }
@@ -112,7 +112,7 @@ test "a lost node that gets its place back, since the spares have run out, isn't
 
 test "over 64 lost nodes are each asked once in 40 timeouts, and one that answers is still used" {
   (node_count, times_asked) = each((66, 40), (67, 1), (3000, 1))
-  var repair = Repair(new_repair(1).record, 1, node_count, lost_after: 2)
+  var repair = Repair(new_repair(1).record, 1, node_count, timeouts_before_lost: 2)
   for node in [0, 2] { _ = repair.on_reply(node, :found(0, "a")) }
   for _ in 0..100 { _ = repair.on_timeout() }
 

@@ -6,14 +6,13 @@ import ./repair { Repair }
 pub type Repairer {
   pub readonly repair: Repair? = none,
   node_count: Size,
-  lost_after: Size,
+  timeouts_before_lost: Size,
   repair_from: Int,
 }
 
-// The repairer has no clock, so `lost_after` is counted in timeouts. The repair begins at entry
-// `repair_from`, which may be past the end.
-pub fn Repairer.new(node_count: Size, lost_after: Size, repair_from: Int) -> Repairer {
-  Repairer { node_count, lost_after, repair_from }
+// The repair begins at entry `repair_from`, which may be past the end.
+pub fn Repairer.new(node_count: Size, timeouts_before_lost: Size, repair_from: Int) -> Repairer {
+  Repairer { node_count, timeouts_before_lost, repair_from }
 }
 
 pub fn Repairer.is_finished(self) -> Bool { @repair is some(repair) and repair.is_finished() }
@@ -46,7 +45,8 @@ fn Repairer.on_record(edit self, record: Record) -> List<Request> {
   }
 
   seal = record.seal() else return []
-  var repair = Repair(record, seal.length, @node_count, @lost_after, min(@repair_from, seal.length))
+  var repair =
+    Repair(record, seal.length, @node_count, @timeouts_before_lost, min(@repair_from, seal.length))
   requests = repair.requests()
   @repair = repair
   requests

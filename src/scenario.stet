@@ -14,7 +14,7 @@ pub type FailureCount = Int where 0 <= it <= 1_000_000
 pub type EntryNumber = Int where it >= 0
 pub type Percent = Int where 0 <= it <= 100
 pub type Span = Duration where it > 0s, "must be more than 0s"
-pub type Patience = Duration where 0s < it <= 24h
+pub type TimeLimit = Duration where 0s < it <= 24h
 
 pub type WriterFate = crash | stall
 
@@ -32,10 +32,10 @@ pub data Scenario {
   failures: FailureCount = 2,      // times that a running node of the current group goes down
   outage: Span = 1s,               // how long a node stays down
   loss: Percent = 5,               // percent of packets that are lost
-  patience: Patience = 1m,         // simulated time without progress that ends the run
+  patience: TimeLimit = 1m,        // simulated time without progress that ends the run
   repair: Bool = false,            // after the seal, restore copies and replace lost nodes
   repair_from: EntryNumber = 0,    // the entry that the repair and its report start at
-  lost_after: Patience = 2s,       // how long the repairer asks a silent node before it's lost
+  lost_after: TimeLimit = 2s,      // how long the repairer asks a silent node before it's lost
   trace: Bool = false,             // print each packet as it arrives or is lost
   map: Bool = false,               // print which nodes hold each entry
 }
@@ -49,8 +49,8 @@ pub data Scenario {
 
 pub Scenario is cli.Cli { writer as "--writer" }
 
-// The range of each option that has a cap, in the words of --help.
-pub table range_of(option: Str) -> Literal? {
+// The limits of each option that has a cap, in the words of --help.
+pub table limits_of(option: Str) -> Literal? {
   "--nodes"                      => "1 to 1000000"
   "--group"                      => "1 to 10000"
   "--copies"                     => "1 to 100"

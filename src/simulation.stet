@@ -75,9 +75,14 @@ pub fn Simulation.new(scenario: Scenario) -> Simulation {
   run_time = entry_interval * scenario.entries + recovery_time
   for _ in 0..scenario.failures { agenda.add(between(edit rng, 0s, run_time), :node_fails) }
 
-  lost_after = timeouts_in(scenario.lost_after)
-  cluster =
-    Cluster(scenario.quorums(), scenario.nodes, scenario.readers, lost_after, scenario.repair_from)
+  timeouts_before_lost = timeouts_in(scenario.lost_after)
+  cluster = Cluster(
+    scenario.quorums(),
+    scenario.nodes,
+    scenario.readers,
+    timeouts_before_lost,
+    scenario.repair_from,
+  )
   Simulation { cluster, scenario, rng, agenda, patience: Patience(scenario.patience) }
 }
 
