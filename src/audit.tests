@@ -7,9 +7,9 @@ import ./network { Packet }
 import ./storage { Node }
 
 fn nodes_named(layout: Layout, entry: EntryId) -> Set<NodeId> {
-  var group = layout.segments.at(0).group
-  for segment in layout.segments.list() {
-    if segment.first <= entry { group = segment.group }
+  var group = layout.ranges.at(0).group
+  for range in layout.ranges.list() {
+    if range.first <= entry { group = range.group }
   }
 
   Set.of(List.filled_by(layout.quorums.copies, offset => group[(entry + offset) % group.size]))
@@ -110,9 +110,9 @@ fn Audit.changed_seal(self, cluster: Cluster, sent: [Packet]) -> Text? {
     )
   }
 
-  for at, segment in @record.layout.segments.list() {
-    for node in segment.group {
-      if not record.layout.segments.at(at).group.has(node) and not may_leave.has(node) {
+  for at, range in @record.layout.ranges.list() {
+    for node in range.group {
+      if not record.layout.ranges.at(at).group.has(node) and not may_leave.has(node) {
         return "node {node} gave up a place that's for no entry of the repair"
       }
     }
@@ -132,12 +132,12 @@ fn Audit.changed_seal(self, cluster: Cluster, sent: [Packet]) -> Text? {
 // The next version differs only in the group of one range, and that range has entries.
 fn is_one_move(before: Record, after: Record) -> Bool {
   :sealed(seal) = before.state else return false
-  (was, now) = (before.layout.segments.list(), after.layout.segments.list())
-  moved = now.filter(segment => not was.has(segment))
+  (was, now) = (before.layout.ranges.list(), after.layout.ranges.list())
+  moved = now.filter(range => not was.has(range))
   after.version == before.version + 1
     and after.state == before.state
     and after.layout.quorums == before.layout.quorums
-    and now.map(segment => segment.first) == was.map(segment => segment.first)
+    and now.map(range => range.first) == was.map(range => range.first)
     and moved.size == 1
     and moved[0].first < seal.length
 }
@@ -220,7 +220,7 @@ fn stray_request(cluster: Cluster, sent: [Packet], repair_from: Int) -> Text? {
 
     if request is :read(entry) | :copy(entry, _)
         and (repair_from >= seal.length
-          or record.layout.segments.list().any(segment => entry < segment.first <= repair_from)) {
+          or record.layout.ranges.list().any(range => entry < range.first <= repair_from)) {
       return "the repairer asked about entry {entry}, whose range ends before {repair_from}"
     }
   }

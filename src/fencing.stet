@@ -14,7 +14,7 @@ pub type Fencing {
   blocked_stripes: Size = 0,
 }
 
-// The writer starts a segment at its first unacknowledged entry, so only the last group matters.
+// The writer starts a range at its first unacknowledged entry, so only the last group matters.
 pub fn Fencing.new(record: Record) -> Fencing {
   Fencing { record, start: record.layout.current().first, fenced: Set() }
 }

@@ -2,29 +2,27 @@
 // over a group.
 import ./versioned_list { VersionedList }
 
-// Nodes and entries are both numbered from 0.
+// Nodes, entries and ranges are all numbered from 0.
 pub type NodeId = Size
 pub type EntryId = Size
+pub type RangeId = Size
 
 // Each entry is sent to `copies` nodes of a group, and is safe once `acks` of them have stored it.
 pub data Quorums { group_size: Size, copies: Size, acks: Size }
   where 1 <= acks <= copies <= group_size
 
-// A group holds the entries from `first` up to where the next segment starts.
-pub data Segment { first: EntryId, group: List<NodeId> }
+// A group holds the entries from `first` up to where the next range starts.
+pub data Range { first: EntryId, group: List<NodeId> }
 
-// Every client, and every packet from the store, has a layout, so they share its segments. A long
+// Every client, and every packet from the store, has a layout, so they share its ranges. A long
 // log has very many, so a swap or a move doesn't copy them all either.
-pub type Layout {
-  pub readonly quorums: Quorums,
-  pub readonly segments: VersionedList<Frozen<Segment>>,
-}
-  claim @segments.size > 0 and @segments.at(0).first == 0
-  claim every j in 0..@segments.size {
-    every i in 0..j { @segments.at(i).first < @segments.at(j).first }
+pub type Layout { pub readonly quorums: Quorums, pub readonly ranges: VersionedList<Frozen<Range>> }
+  claim @ranges.size > 0 and @ranges.at(0).first == 0
+  claim every j in 0..@ranges.size {
+    every i in 0..j { @ranges.at(i).first < @ranges.at(j).first }
   }
-  claim every at in 0..@segments.size {
-    @segments.at(at).group.size == @quorums.group_size and are_distinct(@segments.at(at).group)
+  claim every at in 0..@ranges.size {
+    @ranges.at(at).group.size == @quorums.group_size and are_distinct(@ranges.at(at).group)
   }
 
 pub spec fn are_distinct(nodes: [NodeId]) -> Bool {
@@ -38,51 +36,50 @@ pub fn Layout.new(quorums: Quorums) -> Layout {
   claim result.quorums == quorums and result.current().first == 0
 
   group = List.filled_by(quorums.group_size, node => NodeId(node))
-  segments = VersionedList<Frozen<Segment>>().with_item(0, Frozen.of(Segment { first: 0, group }))
-  Layout { quorums, segments }
+  ranges = VersionedList<Frozen<Range>>().with_item(0, Frozen.of(Range { first: 0, group }))
+  Layout { quorums, ranges }
 }
 
-// The last segment, which has no end until the log is sealed.
-pub fn Layout.current(self) -> read Segment { @segments.at(@segments.size - 1) }
+// The last range, which has no end until the log is sealed.
+pub fn Layout.current(self) -> read Range { @ranges.at(@ranges.size - 1) }
 
-// The position of the segment that holds an entry.
-pub fn Layout.range_of(self, entry: EntryId) -> Size {
-  claim result < @segments.size and @segments.at(result).first <= entry
-  claim every at in result + 1..@segments.size { @segments.at(at).first > entry }
+pub fn Layout.range_id_of(self, entry: EntryId) -> RangeId {
+  claim result < @ranges.size and @ranges.at(result).first <= entry
+  claim every at in result + 1..@ranges.size { @ranges.at(at).first > entry }
 
   // Until the log is sealed, nearly every entry that's asked about is in the last one.
-  if @current().first <= entry { return @segments.size - 1 }
+  if @current().first <= entry { return @ranges.size - 1 }
 
-  var low = 0, high = @segments.size - 1
+  var low = 0, high = @ranges.size - 1
   while high - low > 1 {
-    invariant @segments.at(low).first <= entry < @segments.at(high).first
+    invariant @ranges.at(low).first <= entry < @ranges.at(high).first
 
     middle = (low + high) / 2
-    if @segments.at(middle).first <= entry { low = middle } else { high = middle }
+    if @ranges.at(middle).first <= entry { low = middle } else { high = middle }
   }
 
   low
 }
 
-pub fn Layout.segment_of(self, entry: EntryId) -> read Segment {
-  claim result == @segments.at(@range_of(entry)) and result.first <= entry
-  claim every at in 0..@segments.size {
-    @segments.at(at).first <= result.first or @segments.at(at).first > entry
+pub fn Layout.range_of(self, entry: EntryId) -> read Range {
+  claim result == @ranges.at(@range_id_of(entry)) and result.first <= entry
+  claim every at in 0..@ranges.size {
+    @ranges.at(at).first <= result.first or @ranges.at(at).first > entry
   }
 
-  @segments.at(@range_of(entry))
+  @ranges.at(@range_id_of(entry))
 }
 
 // Where a range ends, in a log that's sealed at `length`.
-pub fn Layout.end_of(self, range: Size, length: Size) -> EntryId {
-  if range + 1 < @segments.size { @segments.at(range + 1).first } else { length }
+pub fn Layout.end_of(self, range_id: RangeId, length: Size) -> EntryId {
+  if range_id + 1 < @ranges.size { @ranges.at(range_id + 1).first } else { length }
 }
 
 // The nodes that an entry is sent to.
 pub fn Layout.stripe(self, entry: EntryId) -> List<NodeId> {
   claim result == @nodes_for(entry)
 
-  stripe_of(@segment_of(entry).group, @quorums.copies, entry)
+  stripe_of(@range_of(entry).group, @quorums.copies, entry)
 }
 
 // `stripe`, for claims.
@@ -91,7 +88,7 @@ pub spec fn Layout.nodes_for(self, entry: EntryId) -> [NodeId] {
 
   claim result.size == @quorums.copies and are_distinct(result)
 
-  nodes_in(@segment_of(entry).group, @quorums.copies, entry)
+  nodes_in(@range_of(entry).group, @quorums.copies, entry)
 }
 
 // Each entry starts one place further round its group.
@@ -132,35 +129,35 @@ pub fn Layout.swapped(self, swap: Swap, first: EntryId) -> Layout {
 
   group = @current().group.map(node => if node == swap.failed { swap.spare } else { node })
 
-  // The last segment is replaced if it would hold nothing.
-  range = if @current().first == first { @segments.size - 1 } else { @segments.size }
+  // The last range is replaced if it would hold nothing.
+  range_id = if @current().first == first { @ranges.size - 1 } else { @ranges.size }
   Layout {
     quorums: @quorums,
-    segments: @segments.with_item(range, Frozen.of(Segment { first, group })),
+    ranges: @ranges.with_item(range_id, Frozen.of(Range { first, group })),
   }
 }
 
 // The layouts differ at most in their groups.
 pub spec fn Layout.has_ranges_of(self, other: Layout) -> Bool {
   @quorums == other.quorums
-    and @segments.size == other.segments.size
-    and every at in 0..@segments.size { @segments.at(at).first == other.segments.at(at).first }
+    and @ranges.size == other.ranges.size
+    and every at in 0..@ranges.size { @ranges.at(at).first == other.ranges.at(at).first }
 }
 
 // Gives a whole range to another group.
-pub fn Layout.regrouped(self, range: Size, group: [NodeId]) -> Layout {
-  require range < @segments.size, group.size == @quorums.group_size
+pub fn Layout.regrouped(self, range_id: RangeId, group: [NodeId]) -> Layout {
+  require range_id < @ranges.size, group.size == @quorums.group_size
   proved require are_distinct(group)
   claim result.has_ranges_of(self)
   claim every entry: EntryId {
     result.nodes_for(entry)
-      == if @range_of(entry) == range {
+      == if @range_id_of(entry) == range_id {
         nodes_in(group, @quorums.copies, entry)
       } else {
         @nodes_for(entry)
       }
   }
 
-  segment = Frozen.of(Segment { first: @segments.at(range).first, group })
-  Layout { quorums: @quorums, segments: @segments.with_item(range, segment) }
+  range = Frozen.of(Range { first: @ranges.at(range_id).first, group })
+  Layout { quorums: @quorums, ranges: @ranges.with_item(range_id, range) }
 }

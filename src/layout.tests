@@ -16,13 +16,13 @@ test "a swap moves later entries, and leaves earlier ones" {
   expect layout.stripe(8) == [0, 7, 2]
 }
 
-test "two swaps at the same entry make one segment" {
+test "two swaps at the same entry make one range" {
   first = each(0, 5)
   layout = three_of_four()
     .swapped(Swap { failed: 1, spare: 7 }, first)
     .swapped(Swap { failed: 2, spare: 6 }, first)
-  expect layout.current() == Segment { first, group: [0, 7, 6, 3] }
-  expect layout.segments.size == if first == 0 { 1 } else { 2 }
+  expect layout.current() == Range { first, group: [0, 7, 6, 3] }
+  expect layout.ranges.size == if first == 0 { 1 } else { 2 }
 }
 
 // Its ranges start at entries 0, 5, 6 and 9.
@@ -35,8 +35,8 @@ fn four_ranges() -> Layout {
 
 test "each entry is in one range, and the last range ends with the log" {
   layout = four_ranges()
-  expect List.filled_by(11, entry => layout.range_of(entry)) == [0, 0, 0, 0, 0, 1, 2, 2, 2, 3, 3]
-  expect List.filled_by(4, range => layout.end_of(range, 11)) == [5, 6, 9, 11]
+  expect List.filled_by(11, entry => layout.range_id_of(entry)) == [0, 0, 0, 0, 0, 1, 2, 2, 2, 3, 3]
+  expect List.filled_by(4, range_id => layout.end_of(range_id, 11)) == [5, 6, 9, 11]
 }
 
 test "a range changes its group, and the others keep theirs" {

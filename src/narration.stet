@@ -29,9 +29,9 @@ pub fn record_change(record: Record) -> Text {
 pub fn saved_move(cluster: Cluster) -> Text {
   repair = cluster.repairer.repair else panic("only a repair saves a move")
   move = repair.pending else panic("a move is pending until it's known to be saved")
-  segment = move.layout.segments.at(move.range)
-  entries = entry_range(segment.first, move.layout.end_of(move.range, repair.length))
-  "version {cluster.store.record.version}: {entries} moved to {node_list(segment.group)}"
+  range = move.layout.ranges.at(move.range_id)
+  entries = entry_range(range.first, move.layout.end_of(move.range_id, repair.length))
+  "version {cluster.store.record.version}: {entries} moved to {node_list(range.group)}"
 }
 
 // The latest thing of note that a client has done. The story tells it whenever it changes.

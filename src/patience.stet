@@ -2,7 +2,7 @@
 // long. A client makes progress when it reaches a new position, or when it swaps in a dead spare on
 // its way to a live one.
 import ./cluster { Cluster }
-import ./layout { EntryId, Layout, NodeId, Segment }
+import ./layout { EntryId, Layout, NodeId, Range }
 import ./network { Client }
 import ./spares { Spares }
 
@@ -59,10 +59,10 @@ pub fn Standing.has_progressed(self, cluster: Cluster, down: Set<NodeId>) -> Boo
 }
 
 // How many swaps a client has made, and the range that it now sends entries to.
-data Swaps { count: Size, range: Frozen<Segment> }
+data Swaps { count: Size, range: Frozen<Range> }
 
 fn Swaps.new(spares: Spares, layout: Layout) -> Swaps {
-  Swaps { count: spares.taken, range: layout.segments.at(layout.segments.size - 1) }
+  Swaps { count: spares.taken, range: layout.ranges.at(layout.ranges.size - 1) }
 }
 
 fn swaps_of(cluster: Cluster, client: Client) -> Swaps? {

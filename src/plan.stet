@@ -1,7 +1,7 @@
 // Where one range of a sealed log should go, given the nodes that are lost, and when it may go
 // there.
 import ./inventory { Inventory }
-import ./layout { EntryId, Layout, NodeId, are_distinct, nodes_in, stripe_of }
+import ./layout { EntryId, Layout, NodeId, RangeId, are_distinct, nodes_in, stripe_of }
 
 // The lowest-numbered nodes that aren't lost. A group's worth is enough for any range, since each
 // of them that's in its group already leaves one place fewer to fill.
@@ -39,14 +39,14 @@ pub type Plan {
 
 pub fn Plan.new(
   layout: Layout,
-  range: Size,
+  range_id: RangeId,
   length: Size,
   candidates: Candidates,
   lost: Set<NodeId>,
   repair_from: EntryId = 0,
 ) -> Plan {
-  old_group = layout.segments.at(range).group
-  places = named_places(layout, range, length, repair_from)
+  old_group = layout.ranges.at(range_id).group
+  places = named_places(layout, range_id, length, repair_from)
   var needed = places.map(place => old_group[place])
   vacant = places.filter(place => lost.has(old_group[place]))
   if vacant.is_empty() { return Plan { needed, repair_from } }
@@ -68,15 +68,20 @@ pub fn Plan.new(
   // Each node before `end` is an old member, a spare that was picked, or a spare that's lost.
   passed_below = if members.count(node => node < end) < end { some(end) } else { none }
   if filled == 0 { return Plan { needed, passed_below, repair_from } }
-  needed.append(earlier_sources(layout, range, group, repair_from))
+  needed.append(earlier_sources(layout, range_id, group, repair_from))
   Plan { group, needed, passed_below, repair_from }
 }
 
 // The places that a range's entries from `repair_from` on go to, from the left. A few entries may
 // leave some out.
-fn named_places(layout: Layout, range: Size, length: Size, repair_from: EntryId) -> List<Size> {
-  first = max(layout.segments.at(range).first, repair_from)
-  entries = layout.end_of(range, length) - first
+fn named_places(
+  layout: Layout,
+  range_id: RangeId,
+  length: Size,
+  repair_from: EntryId,
+) -> List<Size> {
+  first = max(layout.ranges.at(range_id).first, repair_from)
+  entries = layout.end_of(range_id, length) - first
   if entries <= 0 { return [] }
 
   size = layout.quorums.group_size
@@ -88,11 +93,11 @@ fn named_places(layout: Layout, range: Size, length: Size, repair_from: EntryId)
 // spare.
 fn earlier_sources(
   layout: Layout,
-  range: Size,
+  range_id: RangeId,
   group: [NodeId],
   repair_from: EntryId,
 ) -> List<NodeId> {
-  first = layout.segments.at(range).first
+  first = layout.ranges.at(range_id).first
   var sources = Set<NodeId>()
 
   // The stripes repeat once they've gone round the group.
@@ -119,7 +124,7 @@ pub fn Plan.newcomers(self, old_group: [NodeId]) -> Set<NodeId> {
 pub fn Plan.try_move(
   edit self,
   layout: Layout,
-  range: Size,
+  range_id: RangeId,
   length: Size,
   inventory: Inventory,
   lost: Set<NodeId>,
@@ -134,14 +139,14 @@ pub fn Plan.try_move(
     return none
   }
 
-  for entry in reverse layout.segments.at(range).first..layout.end_of(range, length) {
+  for entry in reverse layout.ranges.at(range_id).first..layout.end_of(range_id, length) {
     if not is_in_place(entry, layout, group, inventory, lost, @repair_from) {
       @obstacle = entry
       return none
     }
   }
 
-  layout.regrouped(range, group)
+  layout.regrouped(range_id, group)
 }
 
 // The entry has been read, and is on all its nodes in the new group, apart from lost ones that

@@ -7,7 +7,7 @@ fn two_ranges() -> Layout {
 
 fn plan_for(
   layout: Layout,
-  range: Size,
+  range_id: RangeId,
   length: Size,
   node_count: Size,
   lost: Set<NodeId>,
@@ -15,7 +15,7 @@ fn plan_for(
 ) -> Plan {
   Plan(
     layout,
-    range,
+    range_id,
     length,
     Candidates(node_count, layout.quorums.group_size, lost),
     lost,
@@ -108,8 +108,9 @@ test "a lost node keeps its place unless it's named for an entry from --repair-f
   expect plan_for(two_ranges(), 1, 9, 9, lost, repair_from: 8)
     == Plan { needed: [5, 1], repair_from: 8 }
 
-  (range, repair_from) = each((0, 3), (0, 4), (1, 9))
-  expect plan_for(two_ranges(), range, 9, 9, lost, repair_from) == Plan { needed: [], repair_from }
+  (range_id, repair_from) = each((0, 3), (0, 4), (1, 9))
+  expect plan_for(two_ranges(), range_id, 9, 9, lost, repair_from)
+    == Plan { needed: [], repair_from }
 }
 
 test "a move needs the nodes that its spare's earlier entries are read from, and no others" {

@@ -6,8 +6,8 @@ fn two_ranges() -> Layout {
   Layout(Quorums { group_size: 2, copies: 2, acks: 1 }).swapped(Swap { failed: 0, spare: 2 }, 5)
 }
 
-fn plan_for(layout: Layout, range: Size, lost: Set<NodeId>) -> Plan {
-  Plan(layout, range, 10, Candidates(4, 2, lost), lost)
+fn plan_for(layout: Layout, range_id: RangeId, lost: Set<NodeId>) -> Plan {
+  Plan(layout, range_id, 10, Candidates(4, 2, lost), lost)
 }
 
 test "a change in a node outdates just the plans that need it" {
@@ -55,7 +55,9 @@ test "a revision picks from the nodes that aren't lost by then, and says what th
 test "a range that isn't ready holds up no later one" {
   lost = Set<NodeId>.of([0, 2])
   var plans = Plans(two_ranges(), 10, 4), inventory = Inventory()
-  for range in 0..2 { _ = plans.update(range, plan_for(two_ranges(), range, lost)) }
+  for range_id in 0..2 {
+    _ = plans.update(range_id, plan_for(two_ranges(), range_id, lost))
+  }
 
   for entry in 1..10 {
     expect plans.next_move(two_ranges(), 10, inventory, lost) is none
@@ -64,7 +66,7 @@ test "a range that isn't ready holds up no later one" {
   }
 
   expect plans.next_move(two_ranges(), 10, inventory, lost)
-    == Move { range: 1, layout: two_ranges().regrouped(1, [3, 1]) }
+    == Move { range_id: 1, layout: two_ranges().regrouped(1, [3, 1]) }
 }
 
 test "a node that's only named before --repair-from isn't needed" {
@@ -76,7 +78,7 @@ test "whatever order the copies come in, the move is of the first range that's r
   var rng = random.new(seed), layout = two_ranges(), inventory = Inventory()
   lost = Set<NodeId>.of([0, 2])
   var plans = Plans(layout, 10, 4)
-  for range in [1, 0] { _ = plans.update(range, plan_for(layout, range, lost)) }
+  for range_id in [1, 0] { _ = plans.update(range_id, plan_for(layout, range_id, lost)) }
 
   for _ in 0..12 {
     for _ in 0..rng.below(20) {
@@ -85,16 +87,16 @@ test "whatever order the copies come in, the move is of the first range that's r
       plans.on_copy(entry)
     }
 
-    ready = [0, 1].filter(range => {
-      var plan = plan_for(layout, range, lost)
-      plan.try_move(layout, range, 10, inventory, lost) is not none
+    ready = [0, 1].filter(range_id => {
+      var plan = plan_for(layout, range_id, lost)
+      plan.try_move(layout, range_id, 10, inventory, lost) is not none
     })
 
     move = plans.next_move(layout, 10, inventory, lost)
-    expect move?.range == ready.first()
+    expect move?.range_id == ready.first()
     if move is some(made) {
       layout = made.layout
-      _ = plans.update(made.range, plan_for(layout, made.range, lost))
+      _ = plans.update(made.range_id, plan_for(layout, made.range_id, lost))
     }
   }
 }

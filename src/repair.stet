@@ -4,7 +4,7 @@
 // It skips the entries before `repair_from`, with one exception. A range moves whole, so a spare
 // has to be given every entry that its place is for, or the log could get a hole.
 import ./inventory { Inventory }
-import ./layout { EntryId, Layout, NodeId, stripe_of }
+import ./layout { EntryId, Layout, NodeId, RangeId, stripe_of }
 import ./messages { Request }
 import ./metadata { Record }
 import ./outreach { Outreach }
@@ -70,10 +70,10 @@ pub fn Repair.on_timeout(edit self) -> List<Request> {
   claim every request in result { @may_send(request) }
 
   for node in @outreach.on_timeout() { @plans.on_lost(node) }
-  for range in @plans.outdated.keys() { @plan_again(range) }
+  for range_id in @plans.outdated.keys() { @plan_again(range_id) }
   if @pending is none {
     @pending = @plans.next_move(@record.layout, @length, @inventory, @outreach.contacts.lost)
-    if @pending?.range is some(range) { @plan_again(range) }
+    if @pending?.range_id is some(range_id) { @plan_again(range_id) }
   }
 
   @look_for_spares()
@@ -147,22 +147,22 @@ fn Repair.layout(self) -> read Layout {
   if @pending is some(move) { move.layout } else { @record.layout }
 }
 
-fn Repair.plan_again(edit self, range: Size) {
+fn Repair.plan_again(edit self, range_id: RangeId) {
   claim identical(self, Repair { ..old self, plans: @plans, outreach: @outreach })
 
-  revision = @plans.revise(@layout(), range, @length, @outreach.contacts.lost)
+  revision = @plans.revise(@layout(), range_id, @length, @outreach.contacts.lost)
   @outreach.follow(revision)
-  if not revision.newcomers.is_empty() { @queue_entries(range, revision.newcomers) }
+  if not revision.newcomers.is_empty() { @queue_entries(range_id, revision.newcomers) }
 }
 
 // A node that's new to its place has to be given that place's entries. Those that the repair is for
 // go first, and then it wraps round to the ones that were skipped.
-fn Repair.queue_entries(edit self, range: Size, newcomers: Set<NodeId>) {
+fn Repair.queue_entries(edit self, range_id: RangeId, newcomers: Set<NodeId>) {
   claim identical(self, Repair { ..old self, outreach: @outreach })
 
-  group = @plans.by_range[range].group else panic("only a move has newcomers")
+  group = @plans.by_range[range_id].group else panic("only a move has newcomers")
   copies = @record.layout.quorums.copies
-  (first, end) = (@layout().segments.at(range).first, @layout().end_of(range, @length))
+  (first, end) = (@layout().ranges.at(range_id).first, @layout().end_of(range_id, @length))
   skipped = max(@repair_from - first, 0)
   for turn in 0..end - first {
     entry = first + (skipped + turn) % (end - first)
@@ -185,7 +185,7 @@ fn Repair.whom_to_ask(self, entry: EntryId, take takers: List<NodeId>) -> List<N
 // The nodes that an entry's plan would put it on, if its range is to move.
 fn Repair.planned_stripe(self, entry: EntryId) -> List<NodeId> {
   layout = @layout()
-  group = @plans.by_range[layout.range_of(entry)].group else return []
+  group = @plans.by_range[layout.range_id_of(entry)].group else return []
   stripe_of(group, layout.quorums.copies, entry)
 }
 

@@ -26,15 +26,13 @@ pub fn summary(cluster: Cluster, crashed: Set<Client>) -> Text {
 pub fn repair(before: Survey, after: Survey) -> Text {
   title = if after.repair_from == 0 { "Repair" } else { "Repair from entry {after.repair_from}" }
   var text = "{title}: {before.short()} short before, {after.short()} short after\n"
-  for at, range in after.ranges {
-    name = entry_range(range.segment.first, range.end)
-    old_group = before.ranges[at].segment.group
-    if range.segment.group != old_group {
-      text.add("  {name}: moved from {node_list(old_group)}\n")
-    }
+  for at, survey in after.ranges {
+    name = entry_range(survey.range.first, survey.end)
+    old_group = before.ranges[at].range.group
+    if survey.range.group != old_group { text.add("  {name}: moved from {node_list(old_group)}\n") }
 
-    if range.short > 0 {
-      text.add("  {name}: {range.short} short, {range.unreadable} unreadable\n")
+    if survey.short > 0 {
+      text.add("  {name}: {survey.short} short, {survey.unreadable} unreadable\n")
     }
   }
 
@@ -69,15 +67,15 @@ fn last_entry(length: Size) -> Text {
 
 // One line for each range of entries, with the group that holds it.
 fn placement(record: Record) -> Text {
-  segments = record.layout.segments.list()
-  ranges = List.filled_by(segments.size, at => {
-    entry_range(segments[at].first, segments.get(at + 1)?.first else record.seal()?.length)
+  ranges = record.layout.ranges.list()
+  names = List.filled_by(ranges.size, at => {
+    entry_range(ranges[at].first, ranges.get(at + 1)?.first else record.seal()?.length)
   })
 
-  width = ranges.map(range => range.size).max() else panic("a layout has a segment")
+  width = names.map(name => name.size).max() else panic("a layout has a range")
   var text = "Placement, from version {record.version} of the record:\n"
-  for at, segment in segments {
-    text.add("  {ranges[at].pad_end(width)}  {node_list(segment.group)}\n")
+  for at, range in ranges {
+    text.add("  {names[at].pad_end(width)}  {node_list(range.group)}\n")
   }
 
   text

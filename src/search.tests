@@ -1,4 +1,4 @@
-import ./layout { Quorums, Segment }
+import ./layout { Quorums, Range }
 
 // Entry 0 is on nodes 0, 1 and 2, and entry 1 on nodes 1, 2 and 3. Node 4 is spare.
 fn new_search(acks: Size = 2) -> Search {
@@ -43,7 +43,7 @@ test "a swap moves restores to the spare, but reads stay with the writer's group
   _ = search.on_reply(0, :found(0, "a"))
   for node in [0, 2] { _ = search.on_reply(node, :restored(0)) }
   for _ in 0..3 { search.on_timeout() }
-  expect search.replication.layout.current() == Segment { first: 0, group: [0, 4, 2, 3] }
+  expect search.replication.layout.current() == Range { first: 0, group: [0, 4, 2, 3] }
   expect search.requests() == [:node(4, :restore(0, "a"))]
 
   expect search.on_reply(4, :restored(0))

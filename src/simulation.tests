@@ -37,7 +37,7 @@ pub fn kill(edit simulation: Simulation, node: NodeId) { simulation.down.add(nod
 
 // Takes down for good all but `live` of the nodes outside an entry's group.
 pub fn kill_spares(edit simulation: Simulation, edit rng: random.Rng, live: Size, entry: Size = 0) {
-  group = simulation.cluster.store.record.layout.segment_of(entry).group
+  group = simulation.cluster.store.record.layout.range_of(entry).group
   var spares = List
     .filled_by(simulation.scenario.nodes, node => NodeId(node))
     .filter(node => not group.has(node))

@@ -1,5 +1,5 @@
 import random
-import ./layout { Quorums, Segment }
+import ./layout { Quorums, Range }
 
 // Entry 0 goes to nodes 0 and 1, and entry 1 to nodes 1 and 2. Node 3 is spare.
 fn writer_of_two() -> Writer {
@@ -39,7 +39,7 @@ test "a timeout sends only what's unanswered" {
 test "a swap is recorded before the spare is used" {
   var writer = swapping_writer()
   proposal = copy writer.proposal()
-  expect proposal.layout.current() == Segment { first: 1, group: [0, 1, 3] }
+  expect proposal.layout.current() == Range { first: 1, group: [0, 1, 3] }
   expect writer.on_timeout() == [:store(:replace(proposal))]
   expect writer.on_reply(:store(proposal)) == [:node(3, :append(1, "b", 1))]
   writer.hears([(3, 1)])

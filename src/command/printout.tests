@@ -3,7 +3,7 @@
 import ../cluster { Cluster }
 import ../layout { EntryId }
 
-data Range { name: Text, entries: List<Int>, is_open_ended: Bool, group: List<Int> }
+data PrintedRange { name: Text, entries: List<Int>, is_open_ended: Bool, group: List<Int> }
 
 // `marks` has the character below each node's number.
 data Row { marks: List<u8>, note: Text }
@@ -13,7 +13,7 @@ pub type Printout {
   legend: Text,
   rows: List<Row>,
   heading: Text,
-  ranges: List<Range>,
+  ranges: List<PrintedRange>,
   totals: List<Text>,
   pub repair: List<Text>,
 }
@@ -43,7 +43,7 @@ pub fn Printout.new(stdout: Str) -> Printout {
 fn number(word: Str) -> Int { word.to_int() else panic("{word} isn't a number") }
 fn numbers(first: Int, end: Int) -> List<Int> { List.filled_by(end - first, at => first + at) }
 
-fn read_range(line: Str) -> Range {
+fn read_range(line: Str) -> PrintedRange {
   (range, some(nodes)) = line.cut_text("  node") else panic("a range has a group")
   group = nodes.trim_prefix("s").words().map(word => number(word))
   expect nodes.starts_with("s") == (group.size > 1)
@@ -58,7 +58,7 @@ fn read_range(line: Str) -> Range {
     else => panic("{range} isn't a range")
   }
 
-  Range { name: range.trim(), entries, is_open_ended: range.contains("from"), group }
+  PrintedRange { name: range.trim(), entries, is_open_ended: range.contains("from"), group }
 }
 
 // Goes by position, so a mark that's out of line with its node's number is misread.
@@ -90,13 +90,13 @@ fn sealed_length(cluster: Cluster) -> EntryId? {
 
 fn Printout.expect_true_placement(self, cluster: Cluster) {
   record = cluster.store.record
-  segments = record.layout.segments.list()
+  saved = record.layout.ranges.list()
   expect @heading == "Placement, from version {record.version} of the record:"
-  expect @ranges.size == segments.size
+  expect @ranges.size == saved.size
   for at, range in @ranges {
-    first = segments[at].first
-    end = if at + 1 < segments.size { some(segments[at + 1].first) } else { sealed_length(cluster) }
-    expect range.group == segments[at].group.map(node => Int(node))
+    first = saved[at].first
+    end = if at + 1 < saved.size { some(saved[at + 1].first) } else { sealed_length(cluster) }
+    expect range.group == saved[at].group.map(node => Int(node))
     expect range.is_open_ended == (end is none)
     expect range.entries == numbers(first, end else (first + 1))
   }
@@ -212,7 +212,7 @@ fn Printout.is_down(self, node: Int) -> Bool {
 }
 
 // For each of a range's entries, how many of the nodes that are named for it are up and hold it.
-fn Printout.working_copies(self, range: Range, copies: Size) -> List<Int> {
+fn Printout.working_copies(self, range: PrintedRange, copies: Size) -> List<Int> {
   range.entries.map(entry => {
     stripe(range.group, copies, entry)
       .count(node => not @is_down(node) and @rows[entry].marks[node] != '.')
@@ -220,8 +220,8 @@ fn Printout.working_copies(self, range: Range, copies: Size) -> List<Int> {
 }
 
 // The same range, with just its entries from `repair_from` on.
-fn Range.tail(self, repair_from: Int) -> Range {
-  Range { ..self, entries: @entries.filter(entry => entry >= repair_from) }
+fn PrintedRange.tail(self, repair_from: Int) -> PrintedRange {
+  PrintedRange { ..self, entries: @entries.filter(entry => entry >= repair_from) }
 }
 
 pub fn Printout.count_short(self, copies: Size, repair_from: Int) -> Int {
@@ -279,7 +279,7 @@ pub fn Printout.expect_true_repair(
 // Where a range ends up, if the nodes that are down stay down and no others are ever lost.
 fn Printout.group_after_repair(
   self,
-  range: Range,
+  range: PrintedRange,
   copies: Size,
   node_count: Size,
   repair_from: Int,
@@ -302,7 +302,7 @@ fn Printout.group_after_repair(
 }
 
 // The nodes that are down, of those that are named for any of a range's entries.
-fn Printout.dead_nodes(self, range: Range, copies: Size) -> List<Int> {
+fn Printout.dead_nodes(self, range: PrintedRange, copies: Size) -> List<Int> {
   range.entries.flat_map(entry => stripe(range.group, copies, entry)).filter(node => @is_down(node))
 }
 

@@ -37,7 +37,7 @@ fn has_ending(cluster: Cluster, ending: Ending) -> Bool {
   last_first = record.layout.current().first
   length = record.seal()?.length
   match ending {
-    :swap_by_writer => length is not none and writer.record.layout.segments.size > 1
+    :swap_by_writer => length is not none and writer.record.layout.ranges.size > 1
     :swap_by_reader =>
       record.layout != writer.record.layout and record.layout != writer.replication.layout
     :empty_last_range => last_first > 0 and length == last_first

@@ -112,14 +112,14 @@ test "dead spares, however many, don't keep a range from moving to the lowest li
   kill(edit simulation, failed)
   while simulation.step() {}
 
-  old_group = layout.segment_of(last).group
+  old_group = layout.range_of(last).group
   spare = List
     .filled_by(drawn.nodes, node => NodeId(node))
     .filter(node => not old_group.has(node) and not down_nodes(simulation).has(node))[0]
-  after = simulation.survey().ranges[layout.range_of(last)]
+  after = simulation.survey().ranges[layout.range_id_of(last)]
   expect after.short == 0
   if is_hasty { return }
-  expect after.segment.group == old_group.map(node => if node == failed { spare } else { node })
+  expect after.range.group == old_group.map(node => if node == failed { spare } else { node })
 
   // It waits for the failed node, for its first spare, and then for all the others at once.
   expect time_of_last_progress(simulation) - start < lost_after * 3 + 2s

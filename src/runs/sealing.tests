@@ -29,7 +29,7 @@ test "the writer swaps out a failed node and carries on" {
     writer =
       audited_run(Scenario { seed: u64(seed), acks: 3, failures: 1, outage: 1h, loss: 0 }).writer
     expect writer.entries.size == 60
-    swaps += writer.record.layout.segments.size - 1
+    swaps += writer.record.layout.ranges.size - 1
   }
 
   expect swaps > 0  // A node may fail too late for the writer to notice, but not in every run.
