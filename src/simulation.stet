@@ -57,7 +57,7 @@ pub type Simulation {
   held: List<Event>? = none,
   story: List<Text> = [],
 }
-  // The window of NOTES.md. It's written out, so that changing the constant breaks the claim.
+  // The window of README.md. It's written out, so that changing the constant breaks the claim.
   claim @cluster.writer.entries.size - @cluster.writer.acknowledged() <= 8
 
   // Nothing that's over a cap is ever simulated. Scenario's types see to that, and these are
